@@ -1,0 +1,110 @@
+// Selections, and the set that keeps them in order and merges those that collide.
+
+// The text between two byte offsets. The caret is at `head`, which is the end that moves. If the
+// two are equal, it's just a caret.
+pub data Selection {
+  anchor: Size,
+  head: Size,
+
+  // The column that moving up or down aims for, or none to aim for the one that the caret is in.
+  preferred_column: Size? = none,
+}
+
+pub fn Selection.caret(at: Size) -> Selection { Selection { anchor: at, head: at } }
+
+pub fn Selection.start(self) -> Size { min(@anchor, @head) }
+
+pub fn Selection.end(self) -> Size { max(@anchor, @head) }
+
+pub fn Selection.is_empty(self) -> Bool { @anchor == @head }
+
+fn Selection.contains(self, other: Selection) -> Bool {
+  @start() <= other.start() and other.end() <= @end()
+}
+
+// Two selections may touch, but only if both hold text.
+pub spec fn is_before(first: Selection, second: Selection) -> Bool {
+  first.end() < second.start()
+    or (first.end() == second.start() and not first.is_empty() and not second.is_empty())
+}
+
+pub spec fn are_apart(selections: [Selection]) -> Bool {
+  every later in 0..selections.size {
+    every earlier in 0..later { is_before(selections[earlier], selections[later]) }
+  }
+}
+
+// Says whether the byte at offset `at` is selected.
+pub spec fn is_selected(selections: [Selection], at: Int) -> Bool {
+  any selection in selections { selection.start() <= at < selection.end() }
+}
+
+pub spec fn holds(selections: [Selection], inner: Selection) -> Bool {
+  any outer in selections { outer.start() <= inner.start() and inner.end() <= outer.end() }
+}
+
+// `primary` is the index of the selection that was added last, or of the one that it merged into.
+pub type SelectionSet { pub readonly items: List<Selection>, pub readonly primary: Size }
+  claim @primary < @items.size
+  claim are_apart(@items)
+
+// Sorts the selections, and merges those that collide. `primary` is an index into `selections`.
+pub fn SelectionSet.new(take selections: List<Selection>, primary: Size) -> SelectionSet {
+  require primary < selections.size
+
+  // Merging neither drops nor adds anything, and leaves alone what doesn't collide.
+  claim every selection in old selections { holds(result.items, selection) }
+  claim every at: Size { if is_selected(result.items, at) { is_selected(old selections, at) } }
+  claim if are_apart(old selections) { result.items == old selections }
+
+  newest = selections[primary]
+  selections.sort_by(selection => (selection.start(), selection.end()))
+  items = merge_sorted(selections)
+  holder = items.find_where(item => item.contains(newest)) else panic("merging loses nothing")
+  SelectionSet { items, primary: holder }
+}
+
+fn merge_sorted(selections: [Selection]) -> List<Selection> {
+  proved require every later in 0..selections.size {
+    every earlier in 0..later { selections[earlier].start() <= selections[later].start() }
+  }
+
+  claim are_apart(result)
+  claim every selection in selections { holds(result, selection) }
+  claim every at: Size { if is_selected(result, at) { is_selected(selections, at) } }
+  claim if are_apart(selections) { result == selections }
+
+  var merged = List<Selection>()
+  for index, next in selections {
+    invariant are_apart(merged)
+    invariant (merged.size == 0) == (index == 0)
+    invariant if index > 0 { merged[merged.size - 1].start() <= selections[index - 1].start() }
+    invariant every done in 0..index { holds(merged, selections[done]) }
+    invariant every at: Size { if is_selected(merged, at) { is_selected(selections, at) } }
+    invariant if are_apart(selections) { merged == selections[..index] }
+
+    if merged.last() is some(last) and collide(last, next) {
+      merged[merged.size - 1] = join(last, next)
+    } else {
+      merged.push(next)
+    }
+  }
+
+  merged
+}
+
+// Here and in `join`, `second` doesn't start before `first`.
+fn collide(first: Selection, second: Selection) -> Bool {
+  second.start() < first.end()
+    or (second.start() == first.end() and (first.is_empty() or second.is_empty()))
+}
+
+// A selection absorbs one that's inside it. Otherwise the result faces the way that `first` does,
+// and has the preferred column of the caret that survives.
+fn join(first: Selection, second: Selection) -> Selection {
+  if first.contains(second) { return first }
+  if second.contains(first) { return second }
+  if first.head < first.anchor { return Selection { ..first, anchor: second.end() } }
+  if second.anchor < second.head { return Selection { ..second, anchor: first.anchor } }
+  Selection { anchor: first.anchor, head: second.end() }
+}
