@@ -1,7 +1,80 @@
-// Edits multiline text at many carets at once.
+// Edits multiline text at many carets at once. Make an Editor, and give it a Command for each
+// keystroke. Offsets count bytes of UTF-8.
 
 pub module
 
-import ./src/selections
+import ./src/characters
+import ./src/edits
+import ./src/selections { SelectionSet }
 
 pub type Selection = selections.Selection
+pub type Edit = edits.Edit
+
+pub type Command =
+  // Types the text at every caret, in place of what's selected.
+  | insert(Text)
+
+// What a command did.
+pub data Outcome {
+  // The changes to the text, in order. One that would remove and insert nothing is left out.
+  edits: List<Edit>,
+
+  // The selections that survived, in order, with offsets in the new text.
+  selections: List<Selection>,
+}
+
+// Why `set_selections` refused. An offset is misplaced if it's past the end of the text, inside a
+// character, or between a CR and its LF.
+pub type InvalidSelections = no_primary | misplaced(Size)
+
+InvalidSelections is Shown {
+  fn text(self) -> Text {
+    match self {
+      :no_primary => "there's no selection at the primary index"
+      :misplaced(offset) => "offset {offset} is inside a character or outside the text"
+    }
+  }
+}
+
+// A text, and one or more selections in it.
+pub type Editor { pub readonly text: Text, set: SelectionSet }
+
+// Starts with one caret, at the start of the text.
+pub fn Editor.new(take text: Text) -> Editor {
+  Editor { text, set: SelectionSet([Selection.caret(0)], 0) }
+}
+
+pub fn Editor.selections(self) -> [Selection] { @set.items }
+
+// Returns the index of the selection that was added last, which is the one to keep in view.
+pub fn Editor.primary(self) -> Size { @set.primary }
+
+// Replaces the selections, as after a search or an undo. They may be in any order, and those that
+// collide are merged. `primary` is an index into `wanted`.
+pub fn Editor.set_selections(edit self, wanted: [Selection], primary: Size = 0)
+    fails InvalidSelections {
+  claim if fails { identical(self, old self) }
+
+  if primary >= wanted.size { fail :no_primary }
+  for selection in wanted {
+    for offset in [selection.anchor, selection.head] {
+      if not characters.is_boundary(@text, offset) { fail :misplaced(offset) }
+    }
+  }
+
+  @set = SelectionSet(wanted, primary)
+}
+
+// Carries out the command at every selection.
+pub fn Editor.apply(edit self, command: Command) -> ignorable Outcome {
+  var changes = List<Edit>()
+  match command {
+    :insert(typed) => changes = @insert(typed)
+  }
+
+  Outcome { edits: changes, selections: @set.items }
+}
+
+fn Editor.insert(edit self, typed: Str) -> List<Edit> {
+  edits.replace_selections(edit @text, edit @set, List.filled(@set.items.size, typed))
+}

@@ -40,7 +40,9 @@ pub spec fn is_selected(selections: [Selection], at: Int) -> Bool {
 }
 
 pub spec fn holds(selections: [Selection], inner: Selection) -> Bool {
-  any outer in selections { outer.start() <= inner.start() and inner.end() <= outer.end() }
+  any outer in selections {
+    outer.start() <= inner.start() and inner.end() <= outer.end()
+  }
 }
 
 // `primary` is the index of the selection that was added last, or of the one that it merged into.
@@ -54,7 +56,10 @@ pub fn SelectionSet.new(take selections: List<Selection>, primary: Size) -> Sele
 
   // Merging neither drops nor adds anything, and leaves alone what doesn't collide.
   claim every selection in old selections { holds(result.items, selection) }
-  claim every at: Size { if is_selected(result.items, at) { is_selected(old selections, at) } }
+  claim every at: Size {
+    if is_selected(result.items, at) { is_selected(old selections, at) }
+  }
+
   claim if are_apart(old selections) { result.items == old selections }
 
   newest = selections[primary]
@@ -71,16 +76,25 @@ fn merge_sorted(selections: [Selection]) -> List<Selection> {
 
   claim are_apart(result)
   claim every selection in selections { holds(result, selection) }
-  claim every at: Size { if is_selected(result, at) { is_selected(selections, at) } }
+  claim every at: Size {
+    if is_selected(result, at) { is_selected(selections, at) }
+  }
+
   claim if are_apart(selections) { result == selections }
 
   var merged = List<Selection>()
   for index, next in selections {
     invariant are_apart(merged)
     invariant (merged.size == 0) == (index == 0)
-    invariant if index > 0 { merged[merged.size - 1].start() <= selections[index - 1].start() }
+    invariant if index > 0 {
+      merged[merged.size - 1].start() <= selections[index - 1].start()
+    }
+
     invariant every done in 0..index { holds(merged, selections[done]) }
-    invariant every at: Size { if is_selected(merged, at) { is_selected(selections, at) } }
+    invariant every at: Size {
+      if is_selected(merged, at) { is_selected(selections, at) }
+    }
+
     invariant if are_apart(selections) { merged == selections[..index] }
 
     if merged.last() is some(last) and collide(last, next) {
