@@ -5,14 +5,26 @@ pub module
 
 import ./src/characters
 import ./src/edits
+import ./src/motions
 import ./src/selections { SelectionSet }
 
 pub type Selection = selections.Selection
 pub type Edit = edits.Edit
+pub type Motion = motions.Motion
 
 pub type Command =
   // Types the text at every caret, in place of what's selected.
   | insert(Text)
+
+  // Deletes what each selection holds, and what each caret would move over. Backspace is
+  // `:delete(:left)`.
+  | delete(Motion)
+
+  // Moves every caret, and deselects. Left and right take a selection to its own start or end.
+  | move(Motion)
+
+  // Moves every caret, and leaves its anchor where it is, as with Shift held down.
+  | extend(Motion)
 
 // What a command did.
 pub data Outcome {
@@ -70,6 +82,9 @@ pub fn Editor.apply(edit self, command: Command) -> ignorable Outcome {
   var changes = List<Edit>()
   match command {
     :insert(typed) => changes = @insert(typed)
+    :delete(motion) => changes = @delete(motion)
+    :move(motion) => @set = motions.moved(@text, @set, motion, :move)
+    :extend(motion) => @set = motions.moved(@text, @set, motion, :extend)
   }
 
   Outcome { edits: changes, selections: @set.items }
@@ -77,4 +92,11 @@ pub fn Editor.apply(edit self, command: Command) -> ignorable Outcome {
 
 fn Editor.insert(edit self, typed: Str) -> List<Edit> {
   edits.replace_selections(edit @text, edit @set, List.filled(@set.items.size, typed))
+}
+
+// What the carets reach is selected first, so that where they reach the same text, they've merged
+// before it's deleted.
+fn Editor.delete(edit self, motion: Motion) -> List<Edit> {
+  @set = motions.moved(@text, @set, motion, :extend_carets)
+  @insert("")
 }

@@ -1,0 +1,36 @@
+// Finds the edges of words. A word is a run of letters, digits and underscores, in any script.
+
+import unicode
+import ./characters { Direction }
+
+type Kind = word | symbol | blank | line_break
+
+fn kind_of(character: Str) -> Kind {
+  if character.ends_with("\n") { return :line_break }
+  base = character.bytes.decode_char(0) else panic("a character isn't empty")
+  match base.0 {
+    c if c == '_' or unicode.is_letter(c) or unicode.is_digit(c) => :word
+    c if c.is_space() => :blank
+    else => :symbol
+  }
+}
+
+// Moves past all of the neighboring characters that are of one kind.
+fn skip(text: Str, from: Size, direction: Direction, kind: Kind) -> Size {
+  var at = from
+  while characters.beside(text, at, direction) is some(character) and kind_of(character) == kind {
+    at = direction.past(at, character)
+  }
+
+  at
+}
+
+// Moves past any blanks, and then past one word or one run of symbols. A line break is a step of
+// its own, so that deleting a word never takes another line's text with it.
+pub fn step(text: Str, from: Size, direction: Direction) -> Size {
+  at = skip(text, from, direction, :blank)
+  character = characters.beside(text, at, direction) else return at
+  kind = kind_of(character)
+  if kind != :line_break { return skip(text, at, direction, kind) }
+  if at == from { direction.past(at, character) } else { at }
+}

@@ -1,0 +1,29 @@
+import carets { Edit }
+import ./pictures { after, editor_of, picture_of }
+
+test "each caret deletes one character, and a selection deletes only itself" {
+  expect after("ab| c^d|e\r\n|f", [:delete(:left)]) == "a| c|e|f"
+  expect after("a|b c^d|e|\r\nf", [:delete(:right)]) == "a| c|e|f"
+}
+
+test "neighboring carets delete one character each, and merge" {
+  expect after("ab|c|d|e", [:delete(:left)]) == "a|e"
+}
+
+test "carets in one word merge before it's deleted" {
+  var editor = editor_of("an ele|pha|nt")
+  expect editor.apply(:delete(:word_left)).edits == [Edit { start: 3, end: 9, text: "" }]
+  expect picture_of(editor) == "an |nt"
+}
+
+test "a caret that deletes over a selection merges with it" {
+  var editor = editor_of("a|b^cd\ne|f")
+  expect editor.apply(:delete(:line_end)).edits == [Edit { start: 1, end: 6, text: "" }]
+  expect picture_of(editor) == "a|f"
+}
+
+test "a caret with nothing to delete makes no edit, and survives" {
+  var editor = editor_of("|ab|")
+  expect editor.apply(:delete(:left)).edits == [Edit { start: 1, end: 2, text: "" }]
+  expect picture_of(editor) == "|a|"
+}
