@@ -4,6 +4,7 @@
 pub module
 
 import ./src/characters
+import ./src/columns
 import ./src/edits
 import ./src/motions
 import ./src/selections { SelectionSet }
@@ -11,6 +12,7 @@ import ./src/selections { SelectionSet }
 pub type Selection = selections.Selection
 pub type Edit = edits.Edit
 pub type Motion = motions.Motion
+pub type TabWidth = columns.TabWidth
 
 pub type Command =
   // Types the text at every caret, in place of what's selected.
@@ -25,6 +27,10 @@ pub type Command =
 
   // Moves every caret, and leaves its anchor where it is, as with Shift held down.
   | extend(Motion)
+
+  // Each caret adds another on the next line up or down, in its preferred column.
+  | add_above
+  | add_below
 
 // What a command did.
 pub data Outcome {
@@ -49,11 +55,11 @@ InvalidSelections is Shown {
 }
 
 // A text, and one or more selections in it.
-pub type Editor { pub readonly text: Text, set: SelectionSet }
+pub type Editor { pub readonly text: Text, pub readonly tab_width: TabWidth, set: SelectionSet }
 
 // Starts with one caret, at the start of the text.
-pub fn Editor.new(take text: Text) -> Editor {
-  Editor { text, set: SelectionSet([Selection.caret(0)], 0) }
+pub fn Editor.new(take text: Text, tab_width: TabWidth = 4) -> Editor {
+  Editor { text, tab_width, set: SelectionSet([Selection.caret(0)], 0) }
 }
 
 pub fn Editor.selections(self) -> [Selection] { @set.items }
@@ -83,8 +89,10 @@ pub fn Editor.apply(edit self, command: Command) -> ignorable Outcome {
   match command {
     :insert(typed) => changes = @insert(typed)
     :delete(motion) => changes = @delete(motion)
-    :move(motion) => @set = motions.moved(@text, @set, motion, :move)
-    :extend(motion) => @set = motions.moved(@text, @set, motion, :extend)
+    :move(motion) => @move(motion, :move)
+    :extend(motion) => @move(motion, :extend)
+    :add_above => @set = motions.with_carets_added(@text, @tab_width, @set, :backward)
+    :add_below => @set = motions.with_carets_added(@text, @tab_width, @set, :forward)
   }
 
   Outcome { edits: changes, selections: @set.items }
@@ -97,6 +105,10 @@ fn Editor.insert(edit self, typed: Str) -> List<Edit> {
 // What the carets reach is selected first, so that where they reach the same text, they've merged
 // before it's deleted.
 fn Editor.delete(edit self, motion: Motion) -> List<Edit> {
-  @set = motions.moved(@text, @set, motion, :extend_carets)
+  @move(motion, :extend_carets)
   @insert("")
+}
+
+fn Editor.move(edit self, motion: Motion, mode: motions.Mode) {
+  @set = motions.moved(@text, @tab_width, @set, motion, mode)
 }

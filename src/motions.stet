@@ -1,6 +1,7 @@
 // Works out where a motion takes each selection.
 
 import ./characters { Direction }
+import ./columns { Ruler, TabWidth }
 import ./lines
 import ./selections { Selection, SelectionSet }
 import ./words
@@ -8,6 +9,12 @@ import ./words
 pub type Motion =
   | left
   | right
+
+  // These keep to the preferred column. From the first or last line, they go to that end of the
+  // text.
+  | up
+  | down
+
   | word_left
   | word_right
   | line_start
@@ -16,8 +23,8 @@ pub type Motion =
   | text_end
 
 table direction_of(motion: Motion) -> Direction {
-  :left or :word_left or :line_start or :text_start => :backward
-  :right or :word_right or :line_end or :text_end   => :forward
+  :left or :up or :word_left or :line_start or :text_start => :backward
+  :right or :down or :word_right or :line_end or :text_end => :forward
 }
 
 // What a motion does with the selections that it starts from.
@@ -31,8 +38,14 @@ pub type Mode =
   // Only the carets are extended, which selects all that a delete key removes.
   | extend_carets
 
-pub fn moved(text: Str, set: SelectionSet, motion: Motion, mode: Mode) -> SelectionSet {
-  targets = targets_of(text, set.items, motion)
+pub fn moved(
+  text: Str,
+  tab_width: TabWidth,
+  set: SelectionSet,
+  motion: Motion,
+  mode: Mode,
+) -> SelectionSet {
+  targets = targets_of(text, tab_width, set.items, motion)
   items = List.filled_by(set.items.size, index => {
     moved_one(set.items[index], targets[index], motion, mode)
   })
@@ -50,30 +63,84 @@ fn moved_one(selection: Selection, target: Selection, motion: Motion, mode: Mode
   }
 }
 
+// Adds a caret above or below each one, and makes the farthest of them the primary selection.
+pub fn with_carets_added(
+  text: Str,
+  tab_width: TabWidth,
+  set: SelectionSet,
+  direction: Direction,
+) -> SelectionSet {
+  outermost = lines.around(text, edge_of(text, direction))
+  sources = set.items.filter(selection => not outermost.has(selection.head))
+  if sources.is_empty() { return set }
+  added = vertical_targets(text, tab_width, sources, direction)
+  farthest = if direction == :backward { 0 } else { added.size - 1 }
+
+  // Of two carets at one place the first is kept, so the old ones keep their preferred columns.
+  SelectionSet(set.items + added, set.items.size + farthest)
+}
+
 // Returns the caret that each selection's head moves to.
-fn targets_of(text: Str, selections: [Selection], motion: Motion) -> List<Selection> {
-  is_backward = direction_of(motion) == :backward
+fn targets_of(
+  text: Str,
+  tab_width: TabWidth,
+  selections: [Selection],
+  motion: Motion,
+) -> List<Selection> {
+  direction = direction_of(motion)
+  match motion {
+    :up | :down => vertical_targets(text, tab_width, selections, direction)
+    :left | :right => scan(selections, direction, at => characters.step(text, at, direction))
+    :word_left | :word_right => scan(selections, direction, at => words.step(text, at, direction))
+    :line_start => scan(selections, direction, at => lines.start_of(text, at))
+    :line_end => scan(selections, direction, at => lines.end_of(text, at))
+    :text_start | :text_end => scan(selections, direction, _ => edge_of(text, direction))
+  }
+}
+
+fn edge_of(text: Str, direction: Direction) -> Size {
+  if direction == :backward { 0 } else { text.size }
+}
+
+// Moves each head by `step`. A caret that the one behind it has passed stops at the same place,
+// since stepping again for each would take quadratic time in a long line or word.
+fn scan(selections: [Selection], direction: Direction, step: fn(Size) -> Size) -> List<Selection> {
+  is_backward = direction == :backward
   var heads = selections.map(selection => selection.head), targets = List<Selection>()
   if is_backward { heads.reverse() }
   for head in heads {
-    // A caret that the one behind it has passed stops at the same place. Scanning again for each
-    // would take quadratic time in a long line or word.
-    passer = targets.last() else Selection.caret(head)
-    is_passed = if is_backward { passer.head < head } else { passer.head > head }
-    targets.push(if is_passed { passer } else { Selection.caret(step(text, head, motion)) })
+    reached = targets.last()?.head else head
+    is_passed = if is_backward { reached < head } else { reached > head }
+    targets.push(Selection.caret(if is_passed { reached } else { step(head) }))
   }
 
   if is_backward { targets.reverse() }
   targets
 }
 
-fn step(text: Str, from: Size, motion: Motion) -> Size {
-  match motion {
-    :left | :right => characters.step(text, from, direction_of(motion))
-    :word_left | :word_right => words.step(text, from, direction_of(motion))
-    :line_start => lines.start_of(text, from)
-    :line_end => lines.end_of(text, from)
-    :text_start => 0
-    :text_end => text.size
+fn vertical_targets(
+  text: Str,
+  tab_width: TabWidth,
+  selections: [Selection],
+  direction: Direction,
+) -> List<Selection> {
+  var targets = List<Selection>()
+  while selections.get(targets.size) is some(first) {
+    // The carets on one line share their rulers.
+    line = lines.around(text, first.head)
+    var here = Ruler(text, line, tab_width)
+    var there = line.neighbor(text, direction).map(next => Ruler(text, next, tab_width))
+    while selections.get(targets.size) is some(selection) and line.has(selection.head) {
+      column = selection.preferred_column else here.column_of(selection.head)
+      at = if edit there is some(ruler) {
+        ruler.offset_at(column)
+      } else {
+        edge_of(text, direction)
+      }
+
+      targets.push(Selection { anchor: at, head: at, preferred_column: column })
+    }
   }
+
+  targets
 }

@@ -7,7 +7,7 @@ pub data Selection {
   head: Size,
 
   // The column that moving up or down aims for, or none to aim for the one that the caret is in.
-  preferred_column: Size? = none,
+  preferred_column: Int? = none,
 }
 
 pub fn Selection.caret(at: Size) -> Selection { Selection { anchor: at, head: at } }

@@ -1,10 +1,10 @@
 // Writes an editor as a picture, in which | is a caret and ^ is the other end of its selection.
 // So "^ab|" has ab selected forward, and "«ab»" has it selected backward, with the caret at «.
 
-import carets { Command, Editor, Selection }
+import carets { Command, Editor, Selection, TabWidth }
 
 // The last selection is the primary one.
-pub fn editor_of(picture: Str) -> Editor {
+pub fn editor_of(picture: Str, tab_width: TabWidth = 4) -> Editor {
   var text = "", selections = List<Selection>(), opened: Size? = none
   for c in picture.chars {
     match c {
@@ -18,7 +18,7 @@ pub fn editor_of(picture: Str) -> Editor {
     }
   }
 
-  var editor = Editor(text)
+  var editor = Editor(text, tab_width)
   if selections.is_empty() { return editor }
   editor.set_selections(selections, selections.size - 1) catch e { panic("{e}") }
   editor

@@ -1,0 +1,58 @@
+// Converts between offsets and the columns that a fixed-width screen shows, counted from 0.
+
+import unicode
+import ./lines { Line }
+
+// The upper limit keeps the columns of the longest possible line within an Int.
+pub type TabWidth = Int where 1 <= it <= 10_000
+
+// Measures one line. It carries on from where it last stopped, so measuring any number of carets
+// from left to right takes one pass.
+pub type Ruler { text: Str, line: Line, tab_width: TabWidth, at: Size, column: Int }
+
+pub fn Ruler.new(text: Str, line: Line, tab_width: TabWidth) -> Ruler {
+  Ruler { text, line, tab_width, at: line.start, column: 0 }
+}
+
+// Returns the column of a boundary in the line.
+pub fn Ruler.column_of(edit self, offset: Size) -> Int {
+  require @line.start <= offset <= @line.end
+
+  if offset < @at { @rewind() }
+  for character in unicode.graphemes(@text[@at..offset]) { @column += @width_of(character) }
+  @at = offset
+  @column
+}
+
+// Returns the line's nearest boundary to the column. The middle of a tab or a wide character goes
+// to its left side.
+pub fn Ruler.offset_at(edit self, wanted: Int) -> Size {
+  column = max(wanted, 0)
+  if column < @column { @rewind() }
+  for character in unicode.graphemes(@text[@at..@line.end]) {
+    width = @width_of(character)
+    remaining = column - @column
+    if remaining < width {
+      return if remaining > width / 2 { @at + character.size } else { @at }
+    }
+
+    @at += character.size
+    @column += width
+  }
+
+  @at
+}
+
+fn Ruler.rewind(edit self) {
+  @at = @line.start
+  @column = 0
+}
+
+// Returns the width of the character that the ruler has reached. A tab runs to the next tab stop.
+fn Ruler.width_of(self, character: Str) -> Int {
+  if character == "\t" {
+    @tab_width - @column % @tab_width
+  } else {
+    unicode.display_width(character)
+  }
+}
