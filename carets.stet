@@ -7,12 +7,15 @@ import ./src/characters
 import ./src/columns
 import ./src/edits
 import ./src/motions
+import ./src/regions
 import ./src/selections { SelectionSet }
 
 pub type Selection = selections.Selection
 pub type Edit = edits.Edit
 pub type Motion = motions.Motion
 pub type TabWidth = columns.TabWidth
+pub type Point = regions.Point
+pub type Region = regions.Region
 
 pub type Command =
   // Types the text at every caret, in place of what's selected.
@@ -31,6 +34,15 @@ pub type Command =
   // Each caret adds another on the next line up or down, in its preferred column.
   | add_above
   | add_below
+
+  // Selects the region, in place of all the selections.
+  | select(Region)
+
+  // Selects the region as well.
+  | add(Region)
+
+  // Drops every selection but the primary one, as Escape does.
+  | keep_primary
 
 // What a command did.
 pub data Outcome {
@@ -67,6 +79,9 @@ pub fn Editor.selections(self) -> [Selection] { @set.items }
 // Returns the index of the selection that was added last, which is the one to keep in view.
 pub fn Editor.primary(self) -> Size { @set.primary }
 
+// Returns the line and column at which to draw each selection's caret.
+pub fn Editor.caret_points(self) -> List<Point> { regions.caret_points(@text, @tab_width, @set) }
+
 // Replaces the selections, as after a search or an undo. They may be in any order, and those that
 // collide are merged. `primary` is an index into `wanted`.
 pub fn Editor.set_selections(edit self, wanted: [Selection], primary: Size = 0)
@@ -93,6 +108,9 @@ pub fn Editor.apply(edit self, command: Command) -> ignorable Outcome {
     :extend(motion) => @move(motion, :extend)
     :add_above => @set = motions.with_carets_added(@text, @tab_width, @set, :backward)
     :add_below => @set = motions.with_carets_added(@text, @tab_width, @set, :forward)
+    :select(region) => @set = regions.selections_in(@text, @tab_width, region)
+    :add(region) => @set = @set.plus(regions.selections_in(@text, @tab_width, region))
+    :keep_primary => @set = SelectionSet([@set.items[@set.primary]], 0)
   }
 
   Outcome { edits: changes, selections: @set.items }

@@ -9,6 +9,28 @@ pub fn around(text: Str, at: Size) -> Line {
   Line { start: start_of(text, at), end: end_of(text, at) }
 }
 
+// Returns the line with this number, counted from 0, or else the first or last line.
+pub fn nearest(text: Str, number: Int) -> Line {
+  var start: Size = 0
+  for _ in 0..number {
+    feed = text.bytes[start..].find('\n') else break
+    start += feed + 1
+  }
+
+  around(text, start)
+}
+
+// Returns the lines from the nearest to `top` through the nearest to `bottom`.
+pub fn between(text: Str, top: Int, bottom: Int) -> List<Line> {
+  var line = nearest(text, top), found: List<Line> = [line]
+  for _ in max(top, 0)..bottom {
+    line = line.neighbor(text, :forward) else break
+    found.push(line)
+  }
+
+  found
+}
+
 pub fn Line.has(self, at: Size) -> Bool { @start <= at <= @end }
 
 // Returns the line above or below, if there is one.

@@ -75,9 +75,7 @@ pub fn with_carets_added(
   if sources.is_empty() { return set }
   added = vertical_targets(text, tab_width, sources, direction)
   farthest = if direction == :backward { 0 } else { added.size - 1 }
-
-  // Of two carets at one place the first is kept, so the old ones keep their preferred columns.
-  SelectionSet(set.items + added, set.items.size + farthest)
+  set.plus(SelectionSet(added, farthest))
 }
 
 // Returns the caret that each selection's head moves to.

@@ -69,6 +69,12 @@ pub fn SelectionSet.new(take selections: List<Selection>, primary: Size) -> Sele
   SelectionSet { items, primary: holder }
 }
 
+// Adds the other set's selections, and takes its primary one. Of two selections of the same text,
+// the old one is kept, with its preferred column.
+pub fn SelectionSet.plus(self, other: SelectionSet) -> SelectionSet {
+  SelectionSet(@items + other.items, @items.size + other.primary)
+}
+
 fn merge_sorted(selections: [Selection]) -> List<Selection> {
   proved require every later in 0..selections.size {
     every earlier in 0..later { selections[earlier].start() <= selections[later].start() }

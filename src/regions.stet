@@ -1,0 +1,66 @@
+// Converts between selections and places on the screen, which is what clicks and drags give.
+
+import ./columns { Ruler, TabWidth }
+import ./lines
+import ./selections { Selection, SelectionSet }
+
+// A place on the screen, counted from 0. One that's outside the text stands for the nearest line,
+// and the nearest place in it, since a drag can leave the text.
+pub data Point { line: Int, column: Int }
+
+// A drag goes from its first point to its second.
+pub type Region =
+  | caret(Point)
+
+  // All of the text between two points.
+  | range(Point, Point)
+
+  // A selection on each line that has text between the two columns. If none has, a caret on every
+  // line.
+  | rectangle(Point, Point)
+
+pub fn selections_in(text: Str, tab_width: TabWidth, region: Region) -> SelectionSet {
+  match region {
+    :caret(point) => SelectionSet([Selection.caret(offset_at(text, tab_width, point))], 0)
+    :range(from, to) => {
+      anchor = offset_at(text, tab_width, from)
+      SelectionSet([Selection { anchor, head: offset_at(text, tab_width, to) }], 0)
+    }
+    :rectangle(from, to) => rectangle(text, tab_width, from, to)
+  }
+}
+
+fn offset_at(text: Str, tab_width: TabWidth, point: Point) -> Size {
+  var ruler = Ruler(text, lines.nearest(text, point.line), tab_width)
+  ruler.offset_at(point.column)
+}
+
+fn rectangle(text: Str, tab_width: TabWidth, from: Point, to: Point) -> SelectionSet {
+  var rows = lines.between(text, min(from.line, to.line), max(from.line, to.line)).map(line => {
+    var ruler = Ruler(text, line, tab_width)
+    anchor = ruler.offset_at(from.column)
+    Selection { anchor, head: ruler.offset_at(to.column), preferred_column: to.column }
+  })
+
+  // A caret on a short line would let Backspace delete text that's outside the rectangle.
+  if rows.any(row => not row.is_empty()) { rows.retain(row => not row.is_empty()) }
+  primary = if to.line < from.line { 0 } else { rows.size - 1 }
+  SelectionSet(rows, primary)
+}
+
+// Returns where each selection's caret is, in one pass over the text.
+pub fn caret_points(text: Str, tab_width: TabWidth, set: SelectionSet) -> List<Point> {
+  var points = List<Point>(), number = 0, line = lines.around(text, 0)
+  var ruler = Ruler(text, line, tab_width)
+  for selection in set.items {
+    while not line.has(selection.head) {
+      line = line.neighbor(text, :forward) else panic("every caret is on a line")
+      number += 1
+      ruler = Ruler(text, line, tab_width)
+    }
+
+    points.push(Point { line: number, column: ruler.column_of(selection.head) })
+  }
+
+  points
+}

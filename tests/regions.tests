@@ -1,0 +1,59 @@
+import carets { Point, Region }
+import ./pictures { after, editor_of, picture_of }
+
+fn at(line: Int, column: Int) -> Point { Point { line, column } }
+
+fn dragged(text: Str, from: Point, to: Point) -> Text {
+  after(text, [:select(:rectangle(from, to))])
+}
+
+test "a click or a drag replaces the selections, or adds to them" {
+  expect after("a|b\n\tc", [:select(:caret(at(1, 4)))]) == "ab\n\t|c"
+  expect after("a|b\n\tc", [:add(:caret(at(1, 4)))]) == "a|b\n\t|c"
+  expect after("|ab\ncd|", [:add(:range(at(1, 1), at(0, 0)))]) == "«ab\nc»d|"
+  expect after("|ab\ncd", [:add(:rectangle(at(0, 1), at(1, 2)))]) == "|a^b|\nc^d|"
+}
+
+test "a rectangle selects the same columns of each line, and faces the way of the drag" {
+  expect dragged("abcd\r\nefgh\nijkl", at(0, 1), at(1, 3)) == "a^bc|d\r\ne^fg|h\nijkl"
+  expect dragged("abcd\r\nefgh\nijkl", at(2, 3), at(1, 1)) == "abcd\r\ne«fg»h\ni«jk»l"
+}
+
+test "a rectangle goes by columns on the screen" {
+  expect dragged("\tab\n日本語\n012345", at(0, 4), at(2, 6)) == "\t^ab|\n日本^語|\n0123^45|"
+}
+
+test "a rectangle leaves out a line that doesn't reach it, so Backspace stays inside it" {
+  rectangle: Region = :rectangle(at(0, 2), at(3, 4))
+  expect after("abcde\nx\nxy\nabc", [:select(rectangle)]) == "ab^cd|e\nx\nxy\nab^c|"
+  expect after("abcde\nx\nxy\nabc", [:select(rectangle), :delete(:left)]) == "ab|e\nx\nxy\nab|"
+}
+
+test "a rectangle with no text in it puts a caret on every line" {
+  expect dragged("abc\n\nabc", at(0, 2), at(2, 2)) == "ab|c\n|\nab|c"
+  expect dragged("abc\n\na", at(0, 7), at(2, 9)) == "abc|\n|\na|"
+}
+
+test "a rectangle's carets prefer its column" {
+  expect after("abc\nx\nabc", [:select(:rectangle(at(0, 2), at(1, 2))), :add_below])
+    == "ab|c\nx|\nab|c"
+}
+
+test "a drag may leave the text" {
+  before = at(Int.min_value(), Int.min_value())
+  beyond = at(Int.max_value(), Int.max_value())
+  expect dragged("ab\nc", before, beyond) == "^ab|\n^c|"
+  expect dragged("ab\nc", before, before) == "|ab\nc"
+  expect dragged("ab\nc", beyond, beyond) == "ab\nc|"
+  expect after("ab\nc", [:select(:range(beyond, before))]) == "«ab\nc»"
+}
+
+test "the selection at which the drag ended is the primary one" {
+  expect after("a\nb\nc", [:select(:rectangle(at(0, 0), at(2, 1))), :keep_primary]) == "a\nb\n^c|"
+  expect after("a\nb\nc|", [:add(:rectangle(at(1, 0), at(0, 1))), :keep_primary]) == "^a|\nb\nc"
+}
+
+test "carets are drawn at their lines and columns" {
+  editor = editor_of("|a\t|日|\r\n\n«x\ny»\n|", 8)
+  expect editor.caret_points() == [at(0, 0), at(0, 8), at(0, 10), at(2, 0), at(4, 0)]
+}
