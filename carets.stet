@@ -6,6 +6,7 @@ pub module
 import ./src/characters
 import ./src/columns
 import ./src/edits
+import ./src/matches
 import ./src/motions
 import ./src/regions
 import ./src/selections { SelectionSet }
@@ -40,6 +41,10 @@ pub type Command =
 
   // Selects the region as well.
   | add(Region)
+
+  // Also selects the next exact match of the primary selection that isn't selected yet, wrapping
+  // around at the end of the text. If the primary is only a caret, each caret selects its word.
+  | add_next_match
 
   // Drops every selection but the primary one, as Escape does.
   | keep_primary
@@ -110,6 +115,7 @@ pub fn Editor.apply(edit self, command: Command) -> ignorable Outcome {
     :add_below => @set = motions.with_carets_added(@text, @tab_width, @set, :forward)
     :select(region) => @set = regions.selections_in(@text, @tab_width, region)
     :add(region) => @set = @set.plus(regions.selections_in(@text, @tab_width, region))
+    :add_next_match => @set = matches.with_next_match(@text, @set)
     :keep_primary => @set = SelectionSet([@set.items[@set.primary]], 0)
   }
 

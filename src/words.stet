@@ -2,6 +2,7 @@
 
 import unicode
 import ./characters { Direction }
+import ./selections { Selection }
 
 type Kind = word | symbol | blank | line_break
 
@@ -33,4 +34,14 @@ pub fn step(text: Str, from: Size, direction: Direction) -> Size {
   kind = kind_of(character)
   if kind != :line_break { return skip(text, at, direction, kind) }
   if at == from { direction.past(at, character) } else { at }
+}
+
+// Selects the word that the boundary `at` is in or beside, if there is one.
+pub fn around(text: Str, at: Size) -> Selection? {
+  word = Selection {
+    anchor: skip(text, at, :backward, :word),
+    head: skip(text, at, :forward, :word),
+  }
+
+  if word.is_empty() { none } else { word }
 }

@@ -1,0 +1,65 @@
+// Selects the next occurrence of the selected text.
+
+import ./characters
+import ./selections { Selection, SelectionSet }
+import ./words
+
+pub fn with_next_match(text: Str, set: SelectionSet) -> SelectionSet {
+  primary = set.items[set.primary]
+  if primary.is_empty() { return with_words_selected(text, set) }
+  wanted = text[primary.start()..primary.end()]
+
+  // Only the gaps between selections are searched, so a match never overlaps one. The search
+  // starts after the primary selection, and wraps around to end before it.
+  taken = (set.items[set.primary + 1..] + set.items[..set.primary + 1]).filter(
+    item => not item.is_empty()
+  )
+  var from = primary.end()
+  for next in taken {
+    found = if from <= next.start() {
+      find(text, wanted, from, next.start())
+    } else {
+      find(text, wanted, from, text.size) else find(text, wanted, 0, next.start())
+    }
+
+    if found is some(selection) { return set.plus(SelectionSet([selection], 0)) }
+    from = next.end()
+  }
+
+  set
+}
+
+// Returns the first match between two offsets that doesn't cut a character in two.
+fn find(text: Str, wanted: Str, start: Size, end: Size) -> Selection? {
+  var from = start
+  loop {
+    decreases end - from
+
+    anchor = from + try text.bytes[from..end].find_bytes(wanted)
+    head = anchor + wanted.size
+    if characters.is_boundary(text, anchor) and characters.is_boundary(text, head) {
+      return Selection { anchor, head }
+    }
+
+    from = anchor + 1
+  }
+}
+
+// Each caret selects the word that it touches, if there is one.
+fn with_words_selected(text: Str, set: SelectionSet) -> SelectionSet {
+  var items = List<Selection>(), word: Selection? = none
+  for selection in set.items {
+    if not selection.is_empty() {
+      items.push(selection)
+      continue
+    }
+
+    // Carets in one word share a scan of it.
+    is_in_last_word = word is some(last) and selection.head <= last.end()
+    if not is_in_last_word { word = words.around(text, selection.head) }
+
+    items.push(word else selection)
+  }
+
+  SelectionSet(items, set.primary)
+}

@@ -1,0 +1,34 @@
+import carets { Command }
+import ./pictures { after }
+
+fn matched(picture: Str, times: Size) -> Text {
+  after(picture, List.filled(times, Command.add_next_match))
+}
+
+test "matches are added in order, wrapping around, until there are none left" {
+  expect matched("ab ab ^ab| Ab cab", 1) == "ab ab ^ab| Ab c^ab|"
+  expect matched("ab ab ^ab| Ab cab", 2) == "^ab| ab ^ab| Ab c^ab|"
+  expect matched("ab ab ^ab| Ab cab", each(3, 4)) == "^ab| ^ab| ^ab| Ab c^ab|"
+}
+
+test "carets first select their words" {
+  expect matched("o|n|e +|+ «t»wo one| one", 1) == "^one| +|+ «t»wo ^one| one"
+  expect matched("o|ne two one", 2) == "^one| two ^one|"
+  expect matched("a | a", 2) == "a | a"
+}
+
+test "matches may touch, but never overlap a selection" {
+  expect matched("^aa|aaa", 2) == "^aa|^aa|a"
+  expect matched("a^aa|a", 1) == "a^aa|a"
+  expect matched("a^b| ab ^ab|", 1) == "a^b| ^ab| ^ab|"
+}
+
+test "a match absorbs a caret that's in it" { expect matched("a|b ^ab|", 1) == "^ab| ^ab|" }
+
+test "a match may span lines" { expect matched("^a\nb| a\nb", 1) == "^a\nb| ^a\nb|" }
+
+test "a match never cuts a character or a line break in two" {
+  expect matched("^e| e\u{301} e", 1) == "^e| e\u{301} ^e|"
+  expect matched("a^\n|b\r\nc\n", 1) == "a^\n|b\r\nc^\n|"
+  expect matched("^🇸🇪| 🇪🇸🇪🇸 🇸🇪", 1) == "^🇸🇪| 🇪🇸🇪🇸 ^🇸🇪|"
+}
