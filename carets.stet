@@ -4,6 +4,7 @@
 pub module
 
 import ./src/characters
+import ./src/clipboard
 import ./src/columns
 import ./src/edits
 import ./src/matches
@@ -21,6 +22,14 @@ pub type Region = regions.Region
 pub type Command =
   // Types the text at every caret, in place of what's selected.
   | insert(Text)
+
+  // Deals the lines out in order if there's exactly one for each caret, and otherwise inserts the
+  // whole text at each. A final line break doesn't start another line.
+  | paste(Text)
+
+  // These fill the outcome's `copied`. A cut then deletes what's selected.
+  | copy_selected
+  | cut_selected
 
   // Deletes what each selection holds, and what each caret would move over. Backspace is
   // `:delete(:left)`.
@@ -56,6 +65,14 @@ pub data Outcome {
 
   // The selections that survived, in order, with offsets in the new text.
   selections: List<Selection>,
+
+  // After a copy or a cut, the text that each selection held, in order. Otherwise it's empty.
+  copied: List<Text>,
+}
+
+// Returns the copied text with a line for each selection, or none if no text was copied.
+pub fn Outcome.clipboard_text(self) -> Text? {
+  if @copied.all(piece => piece.is_empty()) { none } else { clipboard.join(@copied) }
 }
 
 // Why `set_selections` refused. An offset is misplaced if it's past the end of the text, inside a
@@ -105,9 +122,15 @@ pub fn Editor.set_selections(edit self, wanted: [Selection], primary: Size = 0)
 
 // Carries out the command at every selection.
 pub fn Editor.apply(edit self, command: Command) -> ignorable Outcome {
-  var changes = List<Edit>()
+  var changes = List<Edit>(), copied = List<Text>()
   match command {
     :insert(typed) => changes = @insert(typed)
+    :paste(pasted) => changes = @paste(pasted)
+    :copy_selected => copied = @selected_texts()
+    :cut_selected => {
+      copied = @selected_texts()
+      changes = @insert("")
+    }
     :delete(motion) => changes = @delete(motion)
     :move(motion) => @move(motion, :move)
     :extend(motion) => @move(motion, :extend)
@@ -119,11 +142,19 @@ pub fn Editor.apply(edit self, command: Command) -> ignorable Outcome {
     :keep_primary => @set = SelectionSet([@set.items[@set.primary]], 0)
   }
 
-  Outcome { edits: changes, selections: @set.items }
+  Outcome { edits: changes, selections: @set.items, copied }
+}
+
+fn Editor.selected_texts(self) -> List<Text> {
+  @set.items.map(selection => copy @text[selection.start()..selection.end()])
 }
 
 fn Editor.insert(edit self, typed: Str) -> List<Edit> {
   edits.replace_selections(edit @text, edit @set, List.filled(@set.items.size, typed))
+}
+
+fn Editor.paste(edit self, pasted: Str) -> List<Edit> {
+  edits.replace_selections(edit @text, edit @set, clipboard.deal(pasted, @set.items.size))
 }
 
 // What the carets reach is selected first, so that where they reach the same text, they've merged

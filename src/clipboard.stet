@@ -1,0 +1,33 @@
+// Deals a paste out to the carets, and writes copied text so that it's dealt out the same way.
+
+// Returns what each caret gets. A single caret gets the whole paste, with its line break.
+pub fn deal(pasted: Str, carets: Size) -> List<Str> {
+  claim result.size == carets
+  claim if carets > 1 and pasted.bytes.line_list().size == carets {
+    every index, piece in result { piece.bytes == pasted.bytes.line_list()[index] }
+  } else {
+    every piece in result { piece == pasted }
+  }
+
+  // Str.lines would drop a byte order mark.
+  lines = pasted.bytes.lines()
+  if carets <= 1 or lines.size != carets { return List.filled(carets, pasted) }
+  lines.map(line => line.utf8() else panic("text that's cut at line breaks is still UTF-8"))
+}
+
+// Puts each piece on a line of its own.
+pub fn join(pieces: [Text]) -> Text {
+  if pieces is [only] { return only }
+  var joined = ""
+  for index, piece in pieces {
+    joined.add(piece)
+
+    // An empty last line only counts if it has a line break.
+    if index == pieces.size - 1 and not piece.is_empty() { break }
+
+    // With a bare LF, a piece's own CR would be read as part of the line break.
+    joined.add(if piece.ends_with("\r") { "\r\n" } else { "\n" })
+  }
+
+  joined
+}
