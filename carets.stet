@@ -134,11 +134,11 @@ pub fn Editor.apply(edit self, command: Command) -> ignorable Outcome {
     :delete(motion) => changes = @delete(motion)
     :move(motion) => @move(motion, :move)
     :extend(motion) => @move(motion, :extend)
-    :add_above => @set = motions.with_carets_added(@text, @tab_width, @set, :backward)
-    :add_below => @set = motions.with_carets_added(@text, @tab_width, @set, :forward)
+    :add_above => motions.add_carets(@text, @tab_width, edit @set, :backward)
+    :add_below => motions.add_carets(@text, @tab_width, edit @set, :forward)
     :select(region) => @set = regions.selections_in(@text, @tab_width, region)
-    :add(region) => @set = @set.plus(regions.selections_in(@text, @tab_width, region))
-    :add_next_match => @set = matches.with_next_match(@text, @set)
+    :add(region) => @set.add(regions.selections_in(@text, @tab_width, region))
+    :add_next_match => matches.add_next(@text, edit @set)
     :keep_primary => @set = SelectionSet([@set.items[@set.primary]], 0)
   }
 

@@ -4,9 +4,16 @@ import ./characters
 import ./selections { Selection, SelectionSet }
 import ./words
 
-pub fn with_next_match(text: Str, set: SelectionSet) -> SelectionSet {
+pub fn add_next(text: Str, edit set: SelectionSet) {
+  if set.items[set.primary].is_empty() {
+    set = with_words_selected(text, set)
+  } else if next_match(text, set) is some(found) {
+    set.add(SelectionSet([found], 0))
+  }
+}
+
+fn next_match(text: Str, set: SelectionSet) -> Selection? {
   primary = set.items[set.primary]
-  if primary.is_empty() { return with_words_selected(text, set) }
   wanted = text[primary.start()..primary.end()]
 
   // Only the gaps between selections are searched, so a match never overlaps one. The search
@@ -22,11 +29,11 @@ pub fn with_next_match(text: Str, set: SelectionSet) -> SelectionSet {
       find(text, wanted, from, text.size) else find(text, wanted, 0, next.start())
     }
 
-    if found is some(selection) { return set.plus(SelectionSet([selection], 0)) }
+    if found is not none { return found }
     from = next.end()
   }
 
-  set
+  none
 }
 
 // Returns the first match between two offsets that doesn't cut a character in two.

@@ -64,18 +64,13 @@ fn moved_one(selection: Selection, target: Selection, motion: Motion, mode: Mode
 }
 
 // Adds a caret above or below each one, and makes the farthest of them the primary selection.
-pub fn with_carets_added(
-  text: Str,
-  tab_width: TabWidth,
-  set: SelectionSet,
-  direction: Direction,
-) -> SelectionSet {
+pub fn add_carets(text: Str, tab_width: TabWidth, edit set: SelectionSet, direction: Direction) {
   outermost = lines.around(text, edge_of(text, direction))
   sources = set.items.filter(selection => not outermost.has(selection.head))
-  if sources.is_empty() { return set }
+  if sources.is_empty() { return }
   added = vertical_targets(text, tab_width, sources, direction)
   farthest = if direction == :backward { 0 } else { added.size - 1 }
-  set.plus(SelectionSet(added, farthest))
+  set.add(SelectionSet(added, farthest))
 }
 
 // Returns the caret that each selection's head moves to.

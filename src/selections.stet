@@ -71,8 +71,9 @@ pub fn SelectionSet.new(take selections: List<Selection>, primary: Size) -> Sele
 
 // Adds the other set's selections, and takes its primary one. Of two selections of the same text,
 // the old one is kept, with its preferred column.
-pub fn SelectionSet.plus(self, other: SelectionSet) -> SelectionSet {
-  SelectionSet(@items + other.items, @items.size + other.primary)
+pub fn SelectionSet.add(edit self, other: SelectionSet) {
+  primary = @items.size + other.primary
+  self = SelectionSet(@items + other.items, primary)
 }
 
 fn merge_sorted(selections: [Selection]) -> List<Selection> {
