@@ -32,3 +32,7 @@ test "a match never cuts a character or a line break in two" {
   expect matched("a^\n|b\r\nc\n", 1) == "a^\n|b\r\nc^\n|"
   expect matched("^🇸🇪| 🇪🇸🇪🇸 🇸🇪", 1) == "^🇸🇪| 🇪🇸🇪🇸 ^🇸🇪|"
 }
+
+test "a match is found even if it overlaps one that cut a character" {
+  expect matched("^🇪🇪| 🇸🇪🇪🇪", 1) == "^🇪🇪| 🇸🇪^🇪🇪|"
+}
