@@ -91,8 +91,13 @@ test "the editor agrees with the model" (seed: u64) {
   }
 }
 
-// Each insert is made at every caret, so a long session can grow the text to megabytes.
-type Session = List<Command> where it.size <= 16
+// Each insert is made at every caret, so long ones, or many of them, grow the text to megabytes.
+type Keystroke = Command where inserted_size(it) <= 32
+type Session = List<Keystroke> where it.size <= 16
+
+fn inserted_size(command: Command) -> Size {
+  if command is :insert(text) | :paste(text) { text.size } else { 0 }
+}
 
 test "any commands on any text keep the rules" (text: Text, commands: Session) {
   var editor = Editor(text)

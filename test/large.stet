@@ -1,0 +1,63 @@
+// Runs each kind of command at a great many carets, and prints how long it took. A command that
+// took quadratic time here would run for minutes.
+
+import carets { Command, Editor, Motion, Point, Selection }
+
+const count = 200_000
+const row = "\tlet naïve_total = price * 12;"
+
+data WrongResult { what: Text }
+
+fn check(what: Str, is_right: Bool) {
+  if not is_right { fail WrongResult { what } }
+}
+
+fn timed(edit editor: Editor, name: Str, command: Command) -> carets.Outcome {
+  start = Clock.monotonic()
+  outcome = editor.apply(command)
+  Console.print("  {name}: {Clock.monotonic() - start}")
+  outcome
+}
+
+fn try_each_motion(editor: Editor) {
+  for motion in Motion.all {
+    var trial = copy editor
+    _ = timed(edit trial, "delete {motion}", :delete(motion))
+    check("deleting {motion}", trial.text.size < editor.text.size)
+  }
+}
+
+fn many_lines() {
+  Console.print("A caret on each of {count} lines")
+  var editor = Editor("{row}\n".repeat(count))
+  corners = (Point { line: 0, column: 8 }, Point { line: count - 1, column: 13 })
+  _ = timed(edit editor, "rectangle", :select(:rectangle(corners.0, corners.1)))
+  _ = timed(edit editor, "next match", :add_next_match)
+  cut = timed(edit editor, "cut", :cut_selected).clipboard_text() else ""
+  check("cutting", cut + "\n" == "naïve\n".repeat(count))
+
+  try_each_motion(editor)
+  _ = timed(edit editor, "paste", :paste(cut))
+  _ = timed(edit editor, "type", :insert("r"))
+  check("typing", editor.text == "\tlet naïver_total = price * 12;\n".repeat(count))
+
+  _ = timed(edit editor, "add below", :add_below)
+  check("adding", editor.caret_points().last() == Point { line: count, column: 0 })
+}
+
+fn one_word() {
+  Console.print("{count} carets in each of two words, each a line long")
+  word = "acgt".repeat(count)
+  var editor = Editor("{word}\n{word}")
+  editor.set_selections(List.filled_by(count, index => Selection.caret(4 * index)))
+  _ = timed(edit editor, "add below", :add_below)
+  check("adding", editor.caret_points().size == 2 * count)
+
+  try_each_motion(editor)
+  check("selecting words", timed(edit editor, "words", :add_next_match).selections.size == 2)
+}
+
+fn main() {
+  many_lines()
+  one_word()
+}
