@@ -122,6 +122,38 @@ pub fn Editor.set_selections(edit self, wanted: [Selection], primary: Size = 0)
 
 // Carries out the command at every selection.
 pub fn Editor.apply(edit self, command: Command) -> ignorable Outcome {
+  claim result.selections == @selections() and selections.are_apart(result.selections)
+
+  // Nothing is deleted twice, and the edits account for every change to the text.
+  claim edits.are_in_order(result.edits)
+  claim edits.applied((old @text).bytes, result.edits) is some(bytes) and bytes == @text.bytes
+
+  spec before = (old self).selections()
+
+  // Each selection gets what was typed or dealt to it, and nothing else is edited.
+  claim match command {
+    :insert(typed) => edits.replace_each(result.edits, before, before.map(_ => typed.bytes))
+    :paste(pasted) => {
+      lines = pasted.bytes.line_list()
+      is_dealt = before.size > 1 and lines.size == before.size
+      edits.replace_each(
+        result.edits,
+        before,
+        if is_dealt { lines } else { before.map(_ => pasted.bytes) },
+      )
+    }
+    :cut_selected => edits.replace_each(result.edits, before, before.map(_ => "".bytes))
+    :delete(_) => result.edits.all(change => change.text.is_empty())
+    else => result.edits.is_empty()
+  }
+
+  claim if command is :copy_selected | :cut_selected {
+    result.copied.size == before.size and every index, selection in before {
+      some(result.copied[index].bytes)
+        == (old @text).bytes.slice(selection.start(), selection.end())
+    }
+  }
+
   var changes = List<Edit>(), copied = List<Text>()
   match command {
     :insert(typed) => changes = @insert(typed)

@@ -7,6 +7,40 @@ import ./selections { Selection, SelectionSet }
 // are in the text as it was before that command, so apply them from the last to the first.
 pub data Edit { start: Size, end: Size, text: Text }
 
+// Each edit ends before the next one starts, so no byte is removed twice. No two start at one
+// offset, so no caret gets its text twice.
+pub spec fn are_in_order(edits: [Edit]) -> Bool {
+  edits.all(change => change.start <= change.end) and every later in 0..edits.size {
+    every earlier in 0..later {
+      edits[earlier].end <= edits[later].start and edits[earlier].start < edits[later].start
+    }
+  }
+}
+
+// What a caller gets by making the edits one at a time, from the last to the first, or none if one
+// of them is out of range.
+pub spec fn applied(text: [u8], edits: [Edit]) -> [u8]? {
+  last = edits.last() else return text
+  if not (last.start <= last.end <= text.size) { return none }
+  applied(text[..last.start] + last.text.bytes + text[last.end..], edits[..edits.size - 1])
+}
+
+spec fn replaces(change: Edit, selection: Selection, piece: [u8]) -> Bool {
+  change.start == selection.start() and change.end == selection.end() and change.text.bytes == piece
+}
+
+// Each selection is replaced by its piece, unless both are empty, and nothing else is edited.
+pub spec fn replace_each(edits: [Edit], selections: [Selection], pieces: [[u8]]) -> Bool {
+  pieces.size == selections.size
+    and every index, selection in selections {
+      (selection.is_empty() and pieces[index].size == 0)
+        or any change in edits { replaces(change, selection, pieces[index]) }
+    }
+    and every change in edits {
+      any index, selection in selections { replaces(change, selection, pieces[index]) }
+    }
+}
+
 // Replaces each selection with its piece, and leaves a caret after each piece.
 pub fn replace_selections(
   edit text: Text,
@@ -15,32 +49,88 @@ pub fn replace_selections(
 ) -> List<Edit> {
   require pieces.size == selections.items.size
 
-  var edits = List.filled_by(pieces.size, index => {
+  claim are_in_order(result)
+  claim replace_each(result, (old selections).items, pieces.map(piece => piece.bytes))
+  claim applied((old text).bytes, result) is some(bytes) and bytes == text.bytes
+
+  all = List.filled_by(pieces.size, index => {
     selection = selections.items[index]
     Edit { start: selection.start(), end: selection.end(), text: pieces[index] }
   })
 
-  ends = splice(edit text, edits)
-
-  // An edit can join characters, as when a letter is typed before an accent.
-  carets = ends.map(end => Selection.caret(characters.round_up(text, end)))
-  selections = SelectionSet(carets, selections.primary)
-  edits.retain(change => change.start < change.end or not change.text.is_empty())
+  edits = all.filter(change => change.start < change.end or not change.text.is_empty())
+  text = splice(text, edits)
+  selections = SelectionSet(carets_after(text, all), selections.primary)
   edits
 }
 
-// Applies the edits, and returns the offset at which each one's text ends afterward.
-fn splice(edit text: Text, edits: [Edit]) -> List<Size> {
-  var spliced = "", ends = List<Size>(), copied_to: Size = 0
+fn splice(text: Str, edits: [Edit]) -> Text {
+  require edits.all(change => change.start <= change.end <= text.size)
+
+  claim applied(text.bytes, edits) is some(bytes) and bytes == result.bytes
+
+  var spliced = "", copied_to: Size = 0
   spliced.reserve(text.size + edits.sum(change => change.text.size))
-  for change in edits {
+  for index, change in edits {
+    invariant copied_to == end_of(edits[..index]) and copied_to <= text.size
+    invariant is_chain(edits[..index])
+    invariant spliced.bytes == front_of(text.bytes, edits[..index])
+
+    prove edits[..index + 1][..index] == edits[..index]
     spliced.add(text[copied_to..change.start])
     spliced.add(change.text)
-    ends.push(spliced.size)
     copied_to = change.end
   }
 
+  prove edits[..edits.size] == edits
+  proof either_direction(text.bytes, edits, text.bytes[copied_to..])
+  prove text.bytes[..copied_to] + text.bytes[copied_to..] == text.bytes
   spliced.add(text[copied_to..])
-  text = spliced
-  ends
+  spliced
+}
+
+// Returns a caret at the end of each edit's text. `text` is what the edits produced.
+fn carets_after(text: Str, edits: [Edit]) -> List<Selection> {
+  var carets = List<Selection>(), growth = 0
+  for change in edits {
+    growth += change.text.size - (change.end - change.start)
+
+    // An edit can join characters, as when a letter is typed before an accent.
+    carets.push(Selection.caret(characters.round_up(text, change.end + growth)))
+  }
+
+  carets
+}
+
+// The rest of this file is the proof of `splice`.
+
+spec fn end_of(edits: [Edit]) -> Int { edits.last()?.end else 0 }
+
+spec fn is_chain(edits: [Edit]) -> Bool {
+  last = edits.last() else return true
+  others = edits[..edits.size - 1]
+  end_of(others) <= last.start <= last.end and is_chain(others)
+}
+
+// The new text, as far as the end of the last edit.
+spec fn front_of(text: [u8], edits: [Edit]) -> [u8] {
+  last = edits.last() else return []
+  others = edits[..edits.size - 1]
+  if not (end_of(others) <= last.start <= text.size) { return [] }
+  front_of(text, others) + text[end_of(others)..last.start] + last.text.bytes
+}
+
+// Building the text from the front gives what editing it from the back does.
+proof fn either_direction(text: [u8], edits: [Edit], rest: [u8]) {
+  require is_chain(edits), end_of(edits) <= text.size
+  claim applied(text[..end_of(edits)] + rest, edits) is some(bytes)
+    and bytes == front_of(text, edits) + rest
+
+  if edits.last() is some(last) {
+    others = edits[..edits.size - 1]
+    tail = text[end_of(others)..last.start] + last.text.bytes + rest
+    either_direction(text, others, tail)
+    whole = text[..last.end] + rest
+    prove whole[..last.start] + last.text.bytes + whole[last.end..] == text[..end_of(others)] + tail
+  }
 }

@@ -12,11 +12,23 @@ pub data Selection {
 
 pub fn Selection.caret(at: Size) -> Selection { Selection { anchor: at, head: at } }
 
-pub fn Selection.start(self) -> Size { min(@anchor, @head) }
+pub fn Selection.start(self) -> Size {
+  claim result == if @anchor <= @head { @anchor } else { @head }
 
-pub fn Selection.end(self) -> Size { max(@anchor, @head) }
+  min(@anchor, @head)
+}
 
-pub fn Selection.is_empty(self) -> Bool { @anchor == @head }
+pub fn Selection.end(self) -> Size {
+  claim result == if @anchor <= @head { @head } else { @anchor }
+
+  max(@anchor, @head)
+}
+
+pub fn Selection.is_empty(self) -> Bool {
+  claim result == (@start() == @end())
+
+  @anchor == @head
+}
 
 fn Selection.contains(self, other: Selection) -> Bool {
   @start() <= other.start() and other.end() <= @end()
