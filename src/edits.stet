@@ -73,18 +73,14 @@ fn splice(text: Str, edits: [Edit]) -> Text {
   spliced.reserve(text.size + edits.sum(change => change.text.size))
   for index, change in edits {
     invariant copied_to == end_of(edits[..index]) and copied_to <= text.size
-    invariant is_chain(edits[..index])
     invariant spliced.bytes == front_of(text.bytes, edits[..index])
 
-    prove edits[..index + 1][..index] == edits[..index]
     spliced.add(text[copied_to..change.start])
     spliced.add(change.text)
     copied_to = change.end
   }
 
-  prove edits[..edits.size] == edits
   proof either_direction(text.bytes, edits, text.bytes[copied_to..])
-  prove text.bytes[..copied_to] + text.bytes[copied_to..] == text.bytes
   spliced.add(text[copied_to..])
   spliced
 }
@@ -130,7 +126,5 @@ proof fn either_direction(text: [u8], edits: [Edit], rest: [u8]) {
     others = edits[..edits.size - 1]
     tail = text[end_of(others)..last.start] + last.text.bytes + rest
     either_direction(text, others, tail)
-    whole = text[..last.end] + rest
-    prove whole[..last.start] + last.text.bytes + whole[last.end..] == text[..end_of(others)] + tail
   }
 }

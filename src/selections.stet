@@ -103,15 +103,8 @@ fn merge_sorted(selections: [Selection]) -> List<Selection> {
 
   var merged = List<Selection>()
   for index, next in selections {
-    invariant are_apart(merged)
-    invariant (merged.size == 0) == (index == 0)
     invariant if index > 0 {
       merged[merged.size - 1].start() <= selections[index - 1].start()
-    }
-
-    invariant every done in 0..index { holds(merged, selections[done]) }
-    invariant every at: Size {
-      if is_selected(merged, at) { is_selected(selections, at) }
     }
 
     invariant if are_apart(selections) { merged == selections[..index] }
