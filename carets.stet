@@ -111,12 +111,8 @@ pub fn Editor.set_selections(edit self, wanted: [Selection], primary: Size = 0)
   claim if fails { identical(self, old self) }
 
   if primary >= wanted.size { fail :no_primary }
-  for selection in wanted {
-    for offset in [selection.anchor, selection.head] {
-      if not characters.is_boundary(@text, offset) { fail :misplaced(offset) }
-    }
-  }
-
+  offsets = wanted.flat_map(selection => [selection.anchor, selection.head])
+  if characters.find_misplaced(@text, offsets) is some(offset) { fail :misplaced(offset) }
   @set = SelectionSet(wanted, primary)
 }
 

@@ -87,12 +87,13 @@ fn splice(text: Str, edits: [Edit]) -> Text {
 
 // Returns a caret at the end of each edit's text. `text` is what the edits produced.
 fn carets_after(text: Str, edits: [Edit]) -> List<Selection> {
-  var carets = List<Selection>(), growth = 0
+  var carets = List<Selection>(), at: Size = 0, growth = 0
   for change in edits {
     growth += change.text.size - (change.end - change.start)
 
     // An edit can join characters, as when a letter is typed before an accent.
-    carets.push(Selection.caret(characters.round_up(text, change.end + growth)))
+    at = characters.round_up(text, at, change.end + growth)
+    carets.push(Selection.caret(at))
   }
 
   carets

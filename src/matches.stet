@@ -36,7 +36,7 @@ fn next_match(text: Str, set: SelectionSet) -> Selection? {
   none
 }
 
-// Returns the first match between two offsets that doesn't cut a character in two.
+// Returns the first match between two boundaries that doesn't cut a character in two.
 fn find(text: Str, wanted: Str, start: Size, end: Size) -> Selection? {
   var from = start
   loop {
@@ -44,11 +44,10 @@ fn find(text: Str, wanted: Str, start: Size, end: Size) -> Selection? {
 
     anchor = from + try text.bytes[from..end].find_bytes(wanted)
     head = anchor + wanted.size
-    if characters.is_boundary(text, anchor) and characters.is_boundary(text, head) {
-      return Selection { anchor, head }
-    }
-
-    from = anchor + 1
+    is_whole = characters.round_up(text, from, anchor) == anchor
+      and characters.round_up(text, anchor, head) == head
+    if is_whole { return Selection { anchor, head } }
+    from = characters.round_up(text, from, anchor + 1)
   }
 }
 

@@ -57,7 +57,24 @@ fn one_word() {
   check("selecting words", timed(edit editor, "words", :add_next_match).selections.size == 2)
 }
 
+fn flags() {
+  Console.print("A run of {count} flags")
+  flag = "🇫🇷"
+  var editor = Editor("🇷🇫 {flag.repeat(count)}")
+  editor.apply(:extend(:right))
+  check("matching", timed(edit editor, "next match", :add_next_match).selections.size == 1)
+
+  editor.apply(:move(:text_end))
+  check("moving", timed(edit editor, "word left", :move(:word_left)).selections[0].head == 9)
+
+  editor.set_selections(
+    List.filled_by(count / 2, index => Selection.caret(9 + 2 * index * flag.size))
+  )
+  try_each_motion(editor)
+}
+
 fn main() {
   many_lines()
   one_word()
+  flags()
 }

@@ -1,9 +1,16 @@
+import unicode
 import ./pictures { after }
 
 test "left and right step over whole characters" {
   character = each("a", "é", "e\u{301}", "\r\n", "🇫🇷", "👨\u{200d}👩\u{200d}👧")
   expect after("|{character}|{character}", [:move(:right)]) == "{character}|{character}|"
   expect after("{character}|{character}|", [:move(:left)]) == "|{character}|{character}"
+}
+
+test "left steps over one flag at a time, however a run of them starts and ends" {
+  text = each("", "a", "\u{600}") + "🇫".repeat(each(1..9)) + each("", "a", "\u{301}")
+  all = unicode.graphemes(text).list()
+  expect after("{all.join("|")}|", [:move(:left)]) == "|{all.join("|")}"
 }
 
 test "carets pile up and merge at the ends of the text" {
