@@ -13,3 +13,19 @@
 5. A paste with exactly one line per caret is dealt out in order. Any other paste goes whole to each.
 6. A caret that passes through short lines or tabs comes back to its column.
 7. A caret is never outside the text, inside a character, or between a CR and its LF.
+
+## Other rules
+- A selection absorbs one that's inside it. Two that partly overlap face the way that the earlier one did. Of carets that land on one place, the first keeps its preferred column.
+- Left and right take a selection to its own start or end. Other motions start from its caret.
+- Up from the first line goes to the start of the text, and down from the last line to its end. No caret is added beyond those lines.
+- Moving up or down keeps the preferred column, and a rectangle sets it to the column where the drag ended. Typing, deleting and other motions forget it.
+- A column inside a tab or a wide character goes to its nearer side, or to its left side from the middle.
+- Control characters, a lone CR and a byte order mark take no columns. A lone CR doesn't end a line.
+- A point outside the text stands for the nearest line, and the nearest place in it.
+- A word is a run of letters, digits and underscores. A word motion passes blanks, and then one word or one run of symbols. A line break is a step of its own.
+- A match is exact, including its case, and may be part of a longer word. It never overlaps a selection or cuts a character in two. The search starts after the primary selection and wraps around, and if it finds nothing, nothing changes.
+- The primary selection is the farthest caret that was added above or below, the row where a drag ended, or the latest match.
+- Text is inserted as it's given, with no change to its tabs or line breaks. An empty paste deletes what's selected.
+- A caret with nothing selected copies an empty text, and cuts nothing.
+- If an edit joins characters around a caret, the caret goes to the end of the joined character.
+- A tab is 4 columns wide unless the caller sets it, from 1 to 10,000.
