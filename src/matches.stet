@@ -1,6 +1,7 @@
 // Selects the next occurrence of the selected text.
 
 import ./characters
+import ./occurrences
 import ./selections { Selection, SelectionSet }
 import ./words
 
@@ -13,6 +14,8 @@ pub fn add_next(text: Str, edit set: SelectionSet) {
 }
 
 fn next_match(text: Str, set: SelectionSet) -> Selection? {
+  proved require not set.items[set.primary].is_empty()
+
   primary = set.items[set.primary]
   wanted = text[primary.start()..primary.end()]
 
@@ -38,16 +41,26 @@ fn next_match(text: Str, set: SelectionSet) -> Selection? {
 
 // Returns the first match between two boundaries that doesn't cut a character in two.
 fn find(text: Str, wanted: Str, start: Size, end: Size) -> Selection? {
-  var from = start
-  loop {
-    decreases end - from
+  proved require not wanted.is_empty()
 
-    anchor = from + try text.bytes[from..end].find_bytes(wanted)
-    head = anchor + wanted.size
-    is_whole = characters.round_up(text, from, anchor) == anchor
-      and characters.round_up(text, anchor, head) == head
-    if is_whole { return Selection { anchor, head } }
-    from = characters.round_up(text, from, anchor + 1)
+  gap = text.bytes[start..end]
+  var at: Size = try gap.find_bytes(wanted), stride: Size = 0
+
+  // Each end of the match is rounded up from where it last was, so no character is scanned twice.
+  var anchor = start, head = start
+  loop {
+    decreases gap.size - at
+    invariant appears_at(gap, wanted.bytes, at)
+    invariant if stride > 0 {
+      appears_at(gap, wanted.bytes, at - stride)
+        and occurrences.is_next(gap, wanted.bytes, at - stride, at)
+    }
+
+    anchor = characters.round_up(text, anchor, start + at)
+    head = characters.round_up(text, head, start + at + wanted.size)
+    if anchor == start + at and head == anchor + wanted.size { return Selection { anchor, head } }
+    next = try occurrences.after(gap, wanted, at, stride)
+    (at, stride) = (next, next - at)
   }
 }
 

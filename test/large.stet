@@ -1,10 +1,13 @@
 // Runs each kind of command at a great many carets, and prints how long it took. A command that
-// took quadratic time here would run for minutes.
+// took quadratic time here would run for minutes, and fail.
 
 import carets { Command, Editor, Motion, Point, Selection }
 
 const count = 200_000
 const row = "\tlet naïve_total = price * 12;"
+
+// This is about fifty times what the slowest command needs.
+const time_limit = 15s
 
 data WrongResult { what: Text }
 
@@ -15,7 +18,9 @@ fn check(what: Str, is_right: Bool) {
 fn timed(edit editor: Editor, name: Str, command: Command) -> carets.Outcome {
   start = Clock.monotonic()
   outcome = editor.apply(command)
-  Console.print("  {name}: {Clock.monotonic() - start}")
+  elapsed = Clock.monotonic() - start
+  Console.print("  {name}: {elapsed}")
+  check("the time for {name}", elapsed < time_limit)
   outcome
 }
 
@@ -73,8 +78,36 @@ fn flags() {
   try_each_motion(editor)
 }
 
+// The selection is a run of `unit` and then `start`, which is the first part of a unit. So it
+// nearly matches all along a longer run, and really matches only at that run's end.
+fn near_matches(unit: Str, start: Str) {
+  repeats = 5 * count
+  Console.print("Near-matches of {repeats} times {unit}")
+  wanted = unit.repeat(repeats) + start
+  var editor = Editor("{wanted} {unit.repeat(2 * repeats)}{wanted}")
+  editor.set_selections([Selection { anchor: 0, head: wanted.size }])
+  found = timed(edit editor, "next match", :add_next_match).selections.last()
+  size = editor.text.size
+  check("matching", found == Selection { anchor: size - wanted.size, head: size })
+}
+
+fn small_gaps() {
+  Console.print("A long selection, and {count} small gaps to search for it")
+  word = "ab".repeat(5 * count)
+  var editor = Editor("{word}{" ab".repeat(count)} {word}")
+  small = List.filled_by(count, index => {
+    Selection { anchor: word.size + 3 * index + 1, head: word.size + 3 * index + 2 }
+  })
+
+  editor.set_selections([Selection { anchor: 0, head: word.size }] + small)
+  check("matching", timed(edit editor, "next match", :add_next_match).selections.size == count + 2)
+}
+
 fn main() {
   many_lines()
   one_word()
   flags()
+  near_matches("e\u{301}", "e")
+  near_matches("🇫🇷", "🇫")
+  small_gaps()
 }

@@ -36,3 +36,11 @@ test "a match never cuts a character or a line break in two" {
 test "a match is found even if it overlaps one that cut a character" {
   expect matched("^🇪🇪| 🇸🇪🇪🇪", 1) == "^🇪🇪| 🇸🇪^🇪🇪|"
 }
+
+test "a match is found after a run of near-matches, however that run ends" {
+  unit = each(("e\u{301}", "e"), ("🇫🇫", "🇫"), ("\r\n", "\r"))
+  wanted = unit.0.repeat(each(0..4)) + unit.1
+  run = unit.0.repeat(each(0..7)) + each("", "x", "x{unit.0}")
+  expect matched("^{wanted}| {run}{wanted}", 1) == "^{wanted}| {run}^{wanted}|"
+  expect matched("^{wanted}| {run}", 1) == "^{wanted}| {run}"
+}
