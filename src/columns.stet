@@ -8,7 +8,18 @@ pub type TabWidth = Int where 1 <= it <= 10_000
 
 // Measures one line. It carries on from where it last stopped, so measuring any number of carets
 // from left to right takes one pass.
-pub type Ruler { text: Str, line: Line, tab_width: TabWidth, at: Size, column: Int }
+pub type Ruler {
+  text: Str,
+  line: Line,
+  tab_width: TabWidth,
+  at: Size,
+  column: Int,
+
+  // The character at `at`, if it has been measured. One character can be as long as a line.
+  ahead: Glyph? = none,
+}
+
+data Glyph { size: Size, width: Int }
 
 pub fn Ruler.new(text: Str, line: Line, tab_width: TabWidth) -> Ruler {
   Ruler { text, line, tab_width, at: line.start, column: 0 }
@@ -21,6 +32,7 @@ pub fn Ruler.column_of(edit self, offset: Size) -> Int {
   if offset < @at { @rewind() }
   for character in unicode.graphemes(@text[@at..offset]) { @column += @width_of(character) }
   @at = offset
+  @ahead = none
   @column
 }
 
@@ -29,23 +41,29 @@ pub fn Ruler.column_of(edit self, offset: Size) -> Int {
 pub fn Ruler.offset_at(edit self, wanted: Int) -> Size {
   column = max(wanted, 0)
   if column < @column { @rewind() }
+  if column - @column >= (@ahead?.width else 0) { @advance_to(column) }
+  if @ahead is some(glyph) and column - @column > glyph.width / 2 { @at + glyph.size } else { @at }
+}
+
+// Passes each character that ends at or before the column.
+fn Ruler.advance_to(edit self, column: Int) {
+  @ahead = none
   for character in unicode.graphemes(@text[@at..@line.end]) {
     width = @width_of(character)
-    remaining = column - @column
-    if remaining < width {
-      return if remaining > width / 2 { @at + character.size } else { @at }
+    if column - @column < width {
+      @ahead = Glyph { size: character.size, width }
+      return
     }
 
     @at += character.size
     @column += width
   }
-
-  @at
 }
 
 fn Ruler.rewind(edit self) {
   @at = @line.start
   @column = 0
+  @ahead = none
 }
 
 // Returns the width of the character that the ruler has reached. A tab runs to the next tab stop.

@@ -117,23 +117,35 @@ fn vertical_targets(
   selections: [Selection],
   direction: Direction,
 ) -> List<Selection> {
-  var targets = List<Selection>()
+  var targets = List<Selection>(), aims = List<Aim>()
   while selections.get(targets.size) is some(first) {
     // The carets on one line share their rulers.
     line = lines.around(text, first.head)
-    var here = Ruler(text, line, tab_width)
-    var there = line.neighbor(text, direction).map(next => Ruler(text, next, tab_width))
+    neighbor = line.neighbor(text, direction)
+    at = neighbor?.start else edge_of(text, direction)
+    var ruler = Ruler(text, line, tab_width)
+    aims.clear()
     while selections.get(targets.size) is some(selection) and line.has(selection.head) {
-      column = selection.preferred_column else here.column_of(selection.head)
-      at = if edit there is some(ruler) {
-        ruler.offset_at(column)
-      } else {
-        edge_of(text, direction)
-      }
-
+      column = selection.preferred_column else ruler.column_of(selection.head)
+      aims.push(Aim { index: targets.size, column })
       targets.push(Selection { anchor: at, head: at, preferred_column: column })
     }
+
+    if neighbor is some(next) { place(Ruler(text, next, tab_width), edit aims, edit targets) }
   }
 
   targets
+}
+
+// The column that the target at `index` should be in.
+data Aim { index: Size, column: Int }
+
+// Moves the targets along the ruler's line. Preferred columns can be in any order, so they're
+// sorted to keep the ruler from starting again for each.
+fn place(take ruler: Ruler, edit aims: [Aim], edit targets: [Selection]) {
+  aims.sort_by(aim => aim.column)
+  for aim in aims {
+    at = ruler.offset_at(aim.column)
+    targets[aim.index] = Selection { ..targets[aim.index], anchor: at, head: at }
+  }
 }

@@ -103,6 +103,21 @@ fn small_gaps() {
   check("matching", timed(edit editor, "next match", :add_next_match).selections.size == count + 2)
 }
 
+fn awkward_columns() {
+  Console.print("{count} carets that prefer their columns in reverse")
+  line = "a".repeat(count)
+  var editor = Editor("{line}\n{line}\n{"\u{1100}".repeat(count)}")
+  editor.set_selections(List.filled_by(count, index => {
+    Selection { ..Selection.caret(index), preferred_column: count - index }
+  }))
+
+  check("moving", timed(edit editor, "down", :move(:down)).selections.size == count)
+
+  // The Hangul letters join into one character, which is twice as wide as the line above it.
+  moved = timed(edit editor, "down into one character", :move(:down))
+  check("merging", moved.selections.size == 1 and editor.caret_points()[0].column == 0)
+}
+
 fn main() {
   many_lines()
   one_word()
@@ -110,4 +125,5 @@ fn main() {
   near_matches("e\u{301}", "e")
   near_matches("🇫🇷", "🇫")
   small_gaps()
+  awkward_columns()
 }

@@ -48,6 +48,20 @@ test "any preferred column can be set" {
   expect picture_of(editor) == "ab\n|cd|"
 }
 
+test "carets on one line each keep their anchor, in whatever order they prefer their columns" {
+  var editor = Editor("abc\n0123")
+  editor.set_selections([
+    Selection { anchor: 0, head: 0, preferred_column: 3 },
+    Selection { anchor: 2, head: 2, preferred_column: 1 },
+  ])
+
+  var moved = copy editor
+  moved.apply(:move(:down))
+  expect picture_of(moved) == "abc\n0|12|3" and moved.primary() == 1
+  editor.apply(:extend(:down))
+  expect picture_of(editor) == "^abc\n012|3"
+}
+
 test "carets that meet on a short line merge" {
   expect after("ab|c|d\nx\nabcd", [:move(:down), :move(:down)]) == "abcd\nx\nab|cd"
 }
