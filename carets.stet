@@ -109,6 +109,8 @@ pub fn Editor.caret_points(self) -> List<Point> { regions.caret_points(@text, @t
 pub fn Editor.set_selections(edit self, wanted: [Selection], primary: Size = 0)
     fails InvalidSelections {
   claim if fails { identical(self, old self) }
+  claim if succeeds { @set.is_made_of(wanted, wanted[primary]) }
+  claim @text == old @text and @tab_width == old @tab_width
 
   if primary >= wanted.size { fail :no_primary }
   offsets = wanted.flat_map(selection => [selection.anchor, selection.head])

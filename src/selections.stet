@@ -57,22 +57,54 @@ pub spec fn holds(selections: [Selection], inner: Selection) -> Bool {
   }
 }
 
+spec fn is_edge(selections: [Selection], at: Int) -> Bool {
+  any selection in selections { at == selection.start() or at == selection.end() }
+}
+
+spec fn is_straddled(selections: [Selection], at: Int) -> Bool {
+  any selection in selections { selection.start() < at < selection.end() }
+}
+
+// Says that `merged` is `wanted`, once those that collide have merged.
+pub spec fn is_merge_of(merged: [Selection], wanted: [Selection]) -> Bool {
+  // No caret or selected text is dropped.
+  every selection in wanted { holds(merged, selection) }
+    // None is added, and selections that only touch aren't joined.
+    and every at: Size {
+      if is_selected(merged, at) { is_selected(wanted, at) }
+    }
+    and every at: Size {
+      if is_straddled(merged, at) { is_straddled(wanted, at) }
+    }
+    and every item in merged {
+      is_edge(wanted, item.start()) and is_edge(wanted, item.end())
+    }
+    // Each is unchanged, with its direction and preferred column, unless it joins two that overlap.
+    and every item in merged { wanted.has(item) or is_joined(item, wanted) }
+    and if are_apart(wanted) { merged == wanted }
+}
+
+spec fn is_joined(item: Selection, wanted: [Selection]) -> Bool {
+  any first in wanted {
+    first.start() == item.start() and first.start() < first.end() < item.end()
+  }
+}
+
 // `primary` is the index of the selection that was added last, or of the one that it merged into.
 pub type SelectionSet { pub readonly items: List<Selection>, pub readonly primary: Size }
   claim @primary < @items.size
   claim are_apart(@items)
 
+// Says that the set is `wanted` after merging, and that its primary selection holds `newest`.
+pub spec fn SelectionSet.is_made_of(self, wanted: [Selection], newest: Selection) -> Bool {
+  is_merge_of(@items, wanted) and @items[@primary].contains(newest)
+}
+
 // Sorts the selections, and merges those that collide. `primary` is an index into `selections`.
 pub fn SelectionSet.new(take selections: List<Selection>, primary: Size) -> SelectionSet {
   require primary < selections.size
 
-  // Merging neither drops nor adds anything, and leaves alone what doesn't collide.
-  claim every selection in old selections { holds(result.items, selection) }
-  claim every at: Size {
-    if is_selected(result.items, at) { is_selected(old selections, at) }
-  }
-
-  claim if are_apart(old selections) { result.items == old selections }
+  claim result.is_made_of(old selections, (old selections)[primary])
 
   newest = selections[primary]
   selections.sort_by(selection => (selection.start(), selection.end()))
@@ -84,6 +116,8 @@ pub fn SelectionSet.new(take selections: List<Selection>, primary: Size) -> Sele
 // Adds the other set's selections, and takes its primary one. Of two selections of the same text,
 // the old one is kept, with its preferred column.
 pub fn SelectionSet.add(edit self, other: SelectionSet) {
+  claim @is_made_of(old @items + other.items, other.items[other.primary])
+
   primary = @items.size + other.primary
   self = SelectionSet(@items + other.items, primary)
 }
@@ -94,12 +128,7 @@ fn merge_sorted(selections: [Selection]) -> List<Selection> {
   }
 
   claim are_apart(result)
-  claim every selection in selections { holds(result, selection) }
-  claim every at: Size {
-    if is_selected(result, at) { is_selected(selections, at) }
-  }
-
-  claim if are_apart(selections) { result == selections }
+  claim is_merge_of(result, selections)
 
   var merged = List<Selection>()
   for index, next in selections {
