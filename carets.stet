@@ -90,6 +90,8 @@ InvalidSelections is Shown {
 
 // A text, and one or more selections in it.
 pub type Editor { pub readonly text: Text, pub readonly tab_width: TabWidth, set: SelectionSet }
+  // Every command slices the text by these.
+  claim selections.are_in(@set.items, @text)
 
 // Starts with one caret, at the start of the text.
 pub fn Editor.new(take text: Text, tab_width: TabWidth = 4) -> Editor {

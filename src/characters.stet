@@ -9,6 +9,12 @@ import unicode
 
 pub type Direction = backward | forward
 
+// What the proofs know of a boundary: it's in the text, and cuts neither a code point nor a CR LF.
+pub spec fn is_stop(text: [u8], at: Int) -> Bool {
+  opaque
+  text.is_boundary(at) and not (0 < at < text.size and text[at - 1] == '\r' and text[at] == '\n')
+}
+
 // Returns the offset on the other side of a character that's beside `at`.
 pub fn Direction.past(self, at: Size, character: Str) -> Size {
   match self {
@@ -19,13 +25,34 @@ pub fn Direction.past(self, at: Size, character: Str) -> Size {
 
 // Returns the character on one side of the boundary `at`, or none at that end of the text.
 pub fn beside(text: Str, at: Size, direction: Direction) -> Str? {
-  match direction {
-    :backward if at == 0 => none
+  proved require is_stop(text, at)
+
+  claim (result is none) == (at == edge_of(text, direction))
+  claim if result is some(character) {
+    not character.is_empty() and is_stop(text, direction.past(at, character))
+  }
+
+  character = match direction {
+    :backward if at == 0 => return none
     :backward if is_amid_flags(text, at) => text[at - 2 * flag_letter_size..at]
     :backward => text[unicode.grapheme_start(text, at - 1)..at]
-    :forward => unicode.graphemes(text[at..]).first()
+    :forward => try unicode.graphemes(text[at..]).first()
   }
+
+  if cuts_line_break(text, direction.past(at, character)) { misread_line_break() }
+  character
 }
+
+pub fn edge_of(text: Str, direction: Direction) -> Size {
+  if direction == :backward { 0 } else { text.size }
+}
+
+fn cuts_line_break(text: Str, at: Size) -> Bool {
+  0 < at < text.size and text[at - 1] == '\r' and text[at] == '\n'
+}
+
+// Unicode's rules say this, but the unicode package doesn't claim it, so its answers are checked.
+fn misread_line_break() -> never { panic("a line break is a character of its own") }
 
 const flag_letter_size = 4
 
@@ -41,20 +68,32 @@ fn is_amid_flags(text: Str, at: Size) -> Bool {
 
 // Moves past one character, if there is one.
 pub fn step(text: Str, from: Size, direction: Direction) -> Size {
+  proved require is_stop(text, from)
+
+  claim is_stop(text, result)
+
   direction.past(from, beside(text, from, direction) else return from)
 }
 
 // Returns the first boundary that's at or after both `at` and `known`, which has to be a boundary.
 pub fn round_up(text: Str, known: Size, at: Size) -> Size {
   require at <= text.size
+  proved require is_stop(text, known)
+
+  claim is_stop(text, result)
 
   if at <= known { return known }
   start = known + unicode.grapheme_start(text[known..], at - known)
+  if cuts_line_break(text, start) { misread_line_break() }
   if start == at { at } else { step(text, start, :forward) }
 }
 
 // Returns the lowest of the offsets that isn't a boundary.
 pub fn find_misplaced(text: Str, offsets: [Size]) -> Size? {
+  claim if result is none {
+    every offset in offsets { is_stop(text, offset) }
+  }
+
   var known: Size = 0
   for offset in offsets.sorted() {
     if offset > text.size or round_up(text, known, offset) != offset { return offset }

@@ -1,6 +1,7 @@
 // Converts between offsets and the columns that a fixed-width screen shows, counted from 0.
 
 import unicode
+import ./characters { is_stop }
 import ./lines { Line }
 
 // The upper limit keeps the columns of the longest possible line within an Int.
@@ -9,8 +10,8 @@ pub type TabWidth = Int where 1 <= it <= 10_000
 // Measures one line. It carries on from where it last stopped, so measuring any number of carets
 // from left to right takes one pass.
 pub type Ruler {
-  text: Str,
-  line: Line,
+  pub readonly text: Str,
+  pub readonly line: Line,
   tab_width: TabWidth,
   at: Size,
   column: Int,
@@ -18,16 +19,23 @@ pub type Ruler {
   // The character at `at`, if it has been measured. One character can be as long as a line.
   ahead: Glyph? = none,
 }
+  claim @line.is_in(@text) and @line.has(@at) and @text.is_boundary(@at)
+  claim if @ahead is some(glyph) {
+    @at + glyph.size <= @line.end and @text.is_boundary(@at + glyph.size)
+  }
 
 data Glyph { size: Size, width: Int }
 
 pub fn Ruler.new(text: Str, line: Line, tab_width: TabWidth) -> Ruler {
+  proved require line.is_in(text)
+
   Ruler { text, line, tab_width, at: line.start, column: 0 }
 }
 
 // Returns the column of a boundary in the line.
 pub fn Ruler.column_of(edit self, offset: Size) -> Int {
   require @line.start <= offset <= @line.end
+  proved require @text.is_boundary(offset)
 
   if offset < @at { @rewind() }
   for character in unicode.graphemes(@text[@at..offset]) { @column += @width_of(character) }
@@ -39,6 +47,8 @@ pub fn Ruler.column_of(edit self, offset: Size) -> Int {
 // Returns the line's nearest boundary to the column. The middle of a tab or a wide character goes
 // to its left side.
 pub fn Ruler.offset_at(edit self, wanted: Int) -> Size {
+  claim is_stop(@text, result) and @line.has(result)
+
   column = max(wanted, 0)
   if column < @column { @rewind() }
   if column - @column >= (@ahead?.width else 0) { @advance_to(column) }
@@ -49,6 +59,9 @@ pub fn Ruler.offset_at(edit self, wanted: Int) -> Size {
 fn Ruler.advance_to(edit self, column: Int) {
   @ahead = none
   for character in unicode.graphemes(@text[@at..@line.end]) {
+    invariant @line.has(@at) and @text.is_boundary(@at) and @ahead is none
+    invariant _rest.rest.bytes == @text.bytes[@at..@line.end]
+
     width = @width_of(character)
     if column - @column < width {
       @ahead = Glyph { size: character.size, width }

@@ -1,7 +1,7 @@
 // Turns selections into edits, and applies those to the text in one pass.
 
 import ./characters
-import ./selections { Selection, SelectionSet }
+import ./selections { Selection, SelectionSet, are_in }
 
 // Replaces the bytes from `start` up to `end` with `text`. The offsets of all of a command's edits
 // are in the text as it was before that command, so apply them from the last to the first.
@@ -49,7 +49,7 @@ pub fn replace_selections(
 ) -> List<Edit> {
   require pieces.size == selections.items.size
 
-  claim are_in_order(result)
+  claim are_in_order(result) and are_in(selections.items, text)
   claim replace_each(result, (old selections).items, pieces.map(piece => piece.bytes))
   claim applied((old text).bytes, result) is some(bytes) and bytes == text.bytes
 
@@ -87,6 +87,8 @@ fn splice(text: Str, edits: [Edit]) -> Text {
 
 // Returns a caret at the end of each edit's text. `text` is what the edits produced.
 fn carets_after(text: Str, edits: [Edit]) -> List<Selection> {
+  claim are_in(result, text)
+
   var carets = List<Selection>(), at: Size = 0, growth = 0
   for change in edits {
     growth += change.text.size - (change.end - change.start)

@@ -1,16 +1,29 @@
 // Finds lines. A line ends with LF or CR LF, or at the end of the text.
 
-import ./characters { Direction }
+import ./characters { Direction, is_stop }
 
 // The offsets of a line's text, without its line break.
 pub data Line { start: Size, end: Size }
 
+pub spec fn Line.is_in(self, text: [u8]) -> Bool {
+  @start <= @end
+    and is_stop(text, @start)
+    and is_stop(text, @end)
+    and every at in @start..@end { text[at] != '\n' }
+}
+
 pub fn around(text: Str, at: Size) -> Line {
+  proved require is_stop(text, at)
+
+  claim result.is_in(text) and result.has(at)
+
   Line { start: start_of(text, at), end: end_of(text, at) }
 }
 
 // Returns the line with this number, counted from 0, or else the first or last line.
 pub fn nearest(text: Str, number: Int) -> Line {
+  claim result.is_in(text)
+
   var start: Size = 0
   for _ in 0..number {
     feed = text.bytes[start..].find('\n') else break
@@ -22,6 +35,8 @@ pub fn nearest(text: Str, number: Int) -> Line {
 
 // Returns the lines from the nearest to `top` through the nearest to `bottom`.
 pub fn between(text: Str, top: Int, bottom: Int) -> List<Line> {
+  claim result.size > 0 and every line in result { line.is_in(text) }
+
   var line = nearest(text, top), found: List<Line> = [line]
   for _ in max(top, 0)..bottom {
     line = line.neighbor(text, :forward) else break
@@ -35,6 +50,10 @@ pub fn Line.has(self, at: Size) -> Bool { @start <= at <= @end }
 
 // Returns the line above or below, if there is one.
 pub fn Line.neighbor(self, text: Str, direction: Direction) -> Line? {
+  proved require @is_in(text)
+
+  claim if result is some(line) { line.is_in(text) }
+
   edge = if direction == :backward { @start } else { @end }
   line_break = try characters.beside(text, edge, direction)
   around(text, direction.past(edge, line_break))

@@ -1,11 +1,15 @@
 // Selects the next occurrence of the selected text.
 
-import ./characters
+import ./characters { is_stop }
 import ./occurrences
-import ./selections { Selection, SelectionSet }
+import ./selections { Selection, SelectionSet, are_in }
 import ./words
 
 pub fn add_next(text: Str, edit set: SelectionSet) {
+  proved require are_in(set.items, text)
+
+  claim are_in(set.items, text)
+
   if set.items[set.primary].is_empty() {
     set = with_words_selected(text, set)
   } else if next_match(text, set) is some(found) {
@@ -14,7 +18,9 @@ pub fn add_next(text: Str, edit set: SelectionSet) {
 }
 
 fn next_match(text: Str, set: SelectionSet) -> Selection? {
-  proved require not set.items[set.primary].is_empty()
+  proved require are_in(set.items, text) and not set.items[set.primary].is_empty()
+
+  claim if result is some(found) { found.is_in(text) }
 
   primary = set.items[set.primary]
   wanted = text[primary.start()..primary.end()]
@@ -24,8 +30,11 @@ fn next_match(text: Str, set: SelectionSet) -> Selection? {
   taken = (set.items[set.primary + 1..] + set.items[..set.primary + 1]).filter(
     item => not item.is_empty()
   )
+  prove is_stop(text, 0)
   var from = primary.end()
   for next in taken {
+    invariant is_stop(text, from)
+
     found = if from <= next.start() {
       find(text, wanted, from, next.start())
     } else {
@@ -41,7 +50,9 @@ fn next_match(text: Str, set: SelectionSet) -> Selection? {
 
 // Returns the first match between two boundaries that doesn't cut a character in two.
 fn find(text: Str, wanted: Str, start: Size, end: Size) -> Selection? {
-  proved require not wanted.is_empty()
+  proved require not wanted.is_empty() and is_stop(text, start)
+
+  claim if result is some(found) { found.is_in(text) }
 
   gap = text.bytes[start..end]
   var at: Size = try gap.find_bytes(wanted), stride: Size = 0
@@ -66,6 +77,10 @@ fn find(text: Str, wanted: Str, start: Size, end: Size) -> Selection? {
 
 // Each caret selects the word that it touches, if there is one.
 fn with_words_selected(text: Str, set: SelectionSet) -> SelectionSet {
+  proved require are_in(set.items, text)
+
+  claim are_in(result.items, text)
+
   var items = List<Selection>(), word: Selection? = none
   for selection in set.items {
     if not selection.is_empty() {

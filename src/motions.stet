@@ -1,9 +1,9 @@
 // Works out where a motion takes each selection.
 
-import ./characters { Direction }
+import ./characters { Direction, edge_of }
 import ./columns { Ruler, TabWidth }
 import ./lines
-import ./selections { Selection, SelectionSet }
+import ./selections { Selection, SelectionSet, are_in }
 import ./words
 
 pub type Motion =
@@ -45,6 +45,10 @@ pub fn moved(
   motion: Motion,
   mode: Mode,
 ) -> SelectionSet {
+  proved require are_in(set.items, text)
+
+  claim are_in(result.items, text)
+
   targets = targets_of(text, tab_width, set.items, motion)
   items = List.filled_by(set.items.size, index => {
     moved_one(set.items[index], targets[index], motion, mode)
@@ -65,6 +69,10 @@ fn moved_one(selection: Selection, target: Selection, motion: Motion, mode: Mode
 
 // Adds a caret above or below each one, and makes the farthest of them the primary selection.
 pub fn add_carets(text: Str, tab_width: TabWidth, edit set: SelectionSet, direction: Direction) {
+  proved require are_in(set.items, text)
+
+  claim are_in(set.items, text)
+
   outermost = lines.around(text, edge_of(text, direction))
   sources = set.items.filter(selection => not outermost.has(selection.head))
   if sources.is_empty() { return }
@@ -80,6 +88,10 @@ fn targets_of(
   selections: [Selection],
   motion: Motion,
 ) -> List<Selection> {
+  proved require are_in(selections, text)
+
+  claim result.size == selections.size and are_in(result, text)
+
   direction = direction_of(motion)
   match motion {
     :up | :down => vertical_targets(text, tab_width, selections, direction)
@@ -89,10 +101,6 @@ fn targets_of(
     :line_end => scan(selections, direction, at => lines.end_of(text, at))
     :text_start | :text_end => scan(selections, direction, _ => edge_of(text, direction))
   }
-}
-
-fn edge_of(text: Str, direction: Direction) -> Size {
-  if direction == :backward { 0 } else { text.size }
 }
 
 // Moves each head by `step`. A caret that the one behind it has passed stops at the same place,
@@ -117,6 +125,10 @@ fn vertical_targets(
   selections: [Selection],
   direction: Direction,
 ) -> List<Selection> {
+  proved require are_in(selections, text)
+
+  claim result.size == selections.size and are_in(result, text)
+
   var targets = List<Selection>(), aims = List<Aim>()
   while selections.get(targets.size) is some(first) {
     // The carets on one line share their rulers.

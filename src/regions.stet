@@ -2,7 +2,7 @@
 
 import ./columns { Ruler, TabWidth }
 import ./lines
-import ./selections { Selection, SelectionSet }
+import ./selections { Selection, SelectionSet, are_in }
 
 // A place on the screen, counted from 0. One that's outside the text stands for the nearest line,
 // and the nearest place in it, since a drag can leave the text.
@@ -20,6 +20,8 @@ pub type Region =
   | rectangle(Point, Point)
 
 pub fn selections_in(text: Str, tab_width: TabWidth, region: Region) -> SelectionSet {
+  claim are_in(result.items, text)
+
   match region {
     :caret(point) => SelectionSet([Selection.caret(offset_at(text, tab_width, point))], 0)
     :range(from, to) => {
@@ -36,6 +38,8 @@ fn offset_at(text: Str, tab_width: TabWidth, point: Point) -> Size {
 }
 
 fn rectangle(text: Str, tab_width: TabWidth, from: Point, to: Point) -> SelectionSet {
+  claim are_in(result.items, text)
+
   var rows = lines.between(text, min(from.line, to.line), max(from.line, to.line)).map(line => {
     var ruler = Ruler(text, line, tab_width)
     anchor = ruler.offset_at(from.column)
@@ -50,6 +54,8 @@ fn rectangle(text: Str, tab_width: TabWidth, from: Point, to: Point) -> Selectio
 
 // Returns where each selection's caret is, in one pass over the text.
 pub fn caret_points(text: Str, tab_width: TabWidth, set: SelectionSet) -> List<Point> {
+  proved require are_in(set.items, text)
+
   var points = List<Point>(), number = 0, line = lines.around(text, 0)
   var ruler = Ruler(text, line, tab_width)
   for selection in set.items {

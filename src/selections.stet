@@ -1,5 +1,7 @@
 // Selections, and the set that keeps them in order and merges those that collide.
 
+import ./characters { is_stop }
+
 // The text between two byte offsets. The caret is at `head`, which is the end that moves. If the
 // two are equal, it's just a caret.
 pub data Selection {
@@ -46,6 +48,14 @@ pub spec fn are_apart(selections: [Selection]) -> Bool {
   }
 }
 
+pub spec fn Selection.is_in(self, text: [u8]) -> Bool {
+  is_stop(text, @anchor) and is_stop(text, @head)
+}
+
+pub spec fn are_in(selections: [Selection], text: [u8]) -> Bool {
+  every selection in selections { selection.is_in(text) }
+}
+
 // Says whether the byte at offset `at` is selected.
 pub spec fn is_selected(selections: [Selection], at: Int) -> Bool {
   any selection in selections { selection.start() <= at < selection.end() }
@@ -67,6 +77,8 @@ spec fn is_straddled(selections: [Selection], at: Int) -> Bool {
 
 // Says that `merged` is `wanted`, once those that collide have merged.
 pub spec fn is_merge_of(merged: [Selection], wanted: [Selection]) -> Bool {
+  opaque
+
   // No caret or selected text is dropped.
   every selection in wanted { holds(merged, selection) }
     // None is added, and selections that only touch aren't joined.
@@ -82,6 +94,11 @@ pub spec fn is_merge_of(merged: [Selection], wanted: [Selection]) -> Bool {
     // Each is unchanged, with its direction and preferred column, unless it joins two that overlap.
     and every item in merged { wanted.has(item) or is_joined(item, wanted) }
     and if are_apart(wanted) { merged == wanted }
+}
+
+proof fn merging_stays_in(merged: [Selection], wanted: [Selection], text: [u8]) {
+  about is_merge_of(merged, wanted), are_in(merged, text)
+  claim if is_merge_of(merged, wanted) and are_in(wanted, text) { are_in(merged, text) }
 }
 
 spec fn is_joined(item: Selection, wanted: [Selection]) -> Bool {

@@ -1,7 +1,7 @@
 // Finds the edges of words. A word is a run of letters, digits and underscores, in any script.
 
 import unicode
-import ./characters { Direction }
+import ./characters { Direction, is_stop }
 import ./selections { Selection }
 
 type Kind = word | symbol | blank | line_break
@@ -18,6 +18,10 @@ fn kind_of(character: Str) -> Kind {
 
 // Moves past all of the neighboring characters that are of one kind.
 fn skip(text: Str, from: Size, direction: Direction, kind: Kind) -> Size {
+  proved require is_stop(text, from)
+
+  claim is_stop(text, result)
+
   var at = from
   while characters.beside(text, at, direction) is some(character) and kind_of(character) == kind {
     at = direction.past(at, character)
@@ -29,6 +33,10 @@ fn skip(text: Str, from: Size, direction: Direction, kind: Kind) -> Size {
 // Moves past any blanks, and then past one word or one run of symbols. A line break is a step of
 // its own, so that deleting a word never takes another line's text with it.
 pub fn step(text: Str, from: Size, direction: Direction) -> Size {
+  proved require is_stop(text, from)
+
+  claim is_stop(text, result)
+
   at = skip(text, from, direction, :blank)
   character = characters.beside(text, at, direction) else return at
   kind = kind_of(character)
@@ -38,6 +46,10 @@ pub fn step(text: Str, from: Size, direction: Direction) -> Size {
 
 // Selects the word that the boundary `at` is in or beside, if there is one.
 pub fn around(text: Str, at: Size) -> Selection? {
+  proved require is_stop(text, at)
+
+  claim if result is some(word) { word.is_in(text) }
+
   word = Selection {
     anchor: skip(text, at, :backward, :word),
     head: skip(text, at, :forward, :word),
