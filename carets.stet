@@ -72,6 +72,8 @@ pub data Outcome {
 
 // Returns the copied text with a line for each selection, or none if no text was copied.
 pub fn Outcome.clipboard_text(self) -> Text? {
+  claim never panics
+
   if @copied.all(piece => piece.is_empty()) { none } else { clipboard.join(@copied) }
 }
 
@@ -95,6 +97,8 @@ pub type Editor { pub readonly text: Text, pub readonly tab_width: TabWidth, set
 
 // Starts with one caret, at the start of the text.
 pub fn Editor.new(take text: Text, tab_width: TabWidth = 4) -> Editor {
+  claim never panics
+
   Editor { text, tab_width, set: SelectionSet([Selection.caret(0)], 0) }
 }
 
@@ -104,12 +108,19 @@ pub fn Editor.selections(self) -> [Selection] { @set.items }
 pub fn Editor.primary(self) -> Size { @set.primary }
 
 // Returns the line and column at which to draw each selection's caret.
-pub fn Editor.caret_points(self) -> List<Point> { regions.caret_points(@text, @tab_width, @set) }
+pub fn Editor.caret_points(self) -> List<Point> {
+  claim never panics except [characters.misread_line_break, columns.add_columns]
+  claim terminates
+
+  regions.caret_points(@text, @tab_width, @set)
+}
 
 // Replaces the selections, as after a search or an undo. They may be in any order, and those that
 // collide are merged. `primary` is an index into `wanted`.
 pub fn Editor.set_selections(edit self, wanted: [Selection], primary: Size = 0)
     fails InvalidSelections {
+  claim never panics except [characters.misread_line_break]
+  claim terminates
   claim if fails { identical(self, old self) }
   claim if succeeds { @set.is_made_of(wanted, wanted[primary]) }
   claim @text == old @text and @tab_width == old @tab_width
@@ -122,6 +133,9 @@ pub fn Editor.set_selections(edit self, wanted: [Selection], primary: Size = 0)
 
 // Carries out the command at every selection.
 pub fn Editor.apply(edit self, command: Command) -> ignorable Outcome {
+  claim never panics except [characters.misread_line_break, columns.add_columns, edits.room_for]
+  claim terminates
+
   claim result.selections == @selections() and selections.are_apart(result.selections)
 
   // Nothing is deleted twice, and the edits account for every change to the text.

@@ -15,6 +15,24 @@ pub spec fn is_stop(text: [u8], at: Int) -> Bool {
   text.is_boundary(at) and not (0 < at < text.size and text[at - 1] == '\r' and text[at] == '\n')
 }
 
+// Says that the bytes from `start` up to `end` are one LF or CR LF.
+pub spec fn is_line_break(text: [u8], start: Int, end: Int) -> Bool {
+  0 <= start < end <= text.size
+    and text[end - 1] == '\n'
+    and (end == start + 1 or (end == start + 2 and text[start] == '\r'))
+}
+
+pub spec fn is_within_line(text: [u8], start: Int, end: Int) -> Bool {
+  0 <= start <= end <= text.size and every at in start..end { text[at] != '\n' }
+}
+
+spec fn could_be_character(text: [u8], start: Int, end: Int) -> Bool {
+  start < end
+    and is_stop(text, start)
+    and is_stop(text, end)
+    and (is_line_break(text, start, end) or is_within_line(text, start, end))
+}
+
 // Returns the offset on the other side of a character that's beside `at`.
 pub fn Direction.past(self, at: Size, character: Str) -> Size {
   match self {
@@ -29,7 +47,13 @@ pub fn beside(text: Str, at: Size, direction: Direction) -> Str? {
 
   claim (result is none) == (at == edge_of(text, direction))
   claim if result is some(character) {
-    not character.is_empty() and is_stop(text, direction.past(at, character))
+    (start, end) = if direction == :backward {
+      (at - character.size, at)
+    } else {
+      (at, at + character.size)
+    }
+
+    could_be_character(text, start, end) and character.bytes == text.bytes[start..end]
   }
 
   character = match direction {
@@ -39,6 +63,7 @@ pub fn beside(text: Str, at: Size, direction: Direction) -> Str? {
     :forward => try unicode.graphemes(text[at..]).first()
   }
 
+  if character.size > 1 and character != "\r\n" and character.has('\n') { misread_line_break() }
   if cuts_line_break(text, direction.past(at, character)) { misread_line_break() }
   character
 }
@@ -52,7 +77,7 @@ fn cuts_line_break(text: Str, at: Size) -> Bool {
 }
 
 // Unicode's rules say this, but the unicode package doesn't claim it, so its answers are checked.
-fn misread_line_break() -> never { panic("a line break is a character of its own") }
+pub fn misread_line_break() -> never { panic("a line break is a character of its own") }
 
 const flag_letter_size = 4
 
@@ -80,7 +105,7 @@ pub fn round_up(text: Str, known: Size, at: Size) -> Size {
   require at <= text.size
   proved require is_stop(text, known)
 
-  claim is_stop(text, result)
+  claim is_stop(text, result) and known <= result
 
   if at <= known { return known }
   start = known + unicode.grapheme_start(text[known..], at - known)

@@ -12,7 +12,16 @@ pub fn deal(pasted: Str, carets: Size) -> List<Str> {
   // Str.lines would drop a byte order mark.
   lines = pasted.bytes.lines()
   if carets <= 1 or lines.size != carets { return List.filled(carets, pasted) }
+  proof lines_are_utf8(pasted.bytes)
   lines.map(line => line.utf8() else panic("text that's cut at line breaks is still UTF-8"))
+}
+
+proof fn lines_are_utf8(bytes: [u8]) {
+  require is_utf8(bytes)
+  claim every line in bytes.line_list() { is_utf8(line) }
+
+  feed = bytes.find_or_end('\n')
+  if feed < bytes.size { lines_are_utf8(bytes[feed + 1..]) }
 }
 
 // Puts each piece on a line of its own.

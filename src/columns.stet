@@ -19,7 +19,7 @@ pub type Ruler {
   // The character at `at`, if it has been measured. One character can be as long as a line.
   ahead: Glyph? = none,
 }
-  claim @line.is_in(@text) and @line.has(@at) and @text.is_boundary(@at)
+  claim @line.is_in(@text) and @line.has(@at) and @text.is_boundary(@at) and @column >= 0
   claim if @ahead is some(glyph) {
     @at + glyph.size <= @line.end and @text.is_boundary(@at + glyph.size)
   }
@@ -38,7 +38,11 @@ pub fn Ruler.column_of(edit self, offset: Size) -> Int {
   proved require @text.is_boundary(offset)
 
   if offset < @at { @rewind() }
-  for character in unicode.graphemes(@text[@at..offset]) { @column += @width_of(character) }
+  prove @text.is_boundary(@at)
+  for character in unicode.graphemes(@text[@at..offset]) {
+    @column = add_columns(@column, @width_of(character))
+  }
+
   @at = offset
   @ahead = none
   @column
@@ -57,9 +61,12 @@ pub fn Ruler.offset_at(edit self, wanted: Int) -> Size {
 
 // Passes each character that ends at or before the column.
 fn Ruler.advance_to(edit self, column: Int) {
+  require @column <= column
+
   @ahead = none
   for character in unicode.graphemes(@text[@at..@line.end]) {
     invariant @line.has(@at) and @text.is_boundary(@at) and @ahead is none
+    invariant 0 <= @column <= column
     invariant _rest.rest.bytes == @text.bytes[@at..@line.end]
 
     width = @width_of(character)
@@ -72,6 +79,10 @@ fn Ruler.advance_to(edit self, column: Int) {
     @column += width
   }
 }
+
+// Nothing that fits in memory is wide enough to overflow this, but the unicode package doesn't
+// claim that a character's width is limited by its size.
+pub fn add_columns(column: Int, width: Int) -> Int { column + width }
 
 fn Ruler.rewind(edit self) {
   @at = @line.start

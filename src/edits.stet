@@ -1,6 +1,6 @@
 // Turns selections into edits, and applies those to the text in one pass.
 
-import ./characters
+import ./characters { is_stop }
 import ./selections { Selection, SelectionSet, are_in }
 
 // Replaces the bytes from `start` up to `end` with `text`. The offsets of all of a command's edits
@@ -48,6 +48,7 @@ pub fn replace_selections(
   pieces: [Str],
 ) -> List<Edit> {
   require pieces.size == selections.items.size
+  proved require are_in(selections.items, text)
 
   claim are_in_order(result) and are_in(selections.items, text)
   claim replace_each(result, (old selections).items, pieces.map(piece => piece.bytes))
@@ -59,21 +60,26 @@ pub fn replace_selections(
   })
 
   edits = all.filter(change => change.start < change.end or not change.text.is_empty())
+  proof land_in_order(all, text.size)
+  prove growth_of(edits) == growth_of(all)
   text = splice(text, edits)
   selections = SelectionSet(carets_after(text, all), selections.primary)
   edits
 }
 
 fn splice(text: Str, edits: [Edit]) -> Text {
-  require edits.all(change => change.start <= change.end <= text.size)
+  proved require are_in_order(edits)
+  proved require every change in edits { is_stop(text, change.start) and is_stop(text, change.end) }
 
+  claim result.size == text.size + growth_of(edits)
   claim applied(text.bytes, edits) is some(bytes) and bytes == result.bytes
 
   var spliced = "", copied_to: Size = 0
-  spliced.reserve(text.size + edits.sum(change => change.text.size))
+  spliced.reserve(room_for(text, edits))
   for index, change in edits {
     invariant copied_to == end_of(edits[..index]) and copied_to <= text.size
     invariant spliced.bytes == front_of(text.bytes, edits[..index])
+    invariant spliced.size == copied_to + growth_of(edits[..index])
 
     spliced.add(text[copied_to..change.start])
     spliced.add(change.text)
@@ -85,12 +91,24 @@ fn splice(text: Str, edits: [Edit]) -> Text {
   spliced
 }
 
+// This could only overflow for a text that's far too large for memory.
+pub fn room_for(text: Str, edits: [Edit]) -> Size {
+  var room: Size = text.size
+  for change in edits { room += change.text.size }
+  room
+}
+
 // Returns a caret at the end of each edit's text. `text` is what the edits produced.
 fn carets_after(text: Str, edits: [Edit]) -> List<Selection> {
-  claim are_in(result, text)
+  proved require every index in 0..edits.size { 0 <= landing(edits, index) <= text.size }
+
+  claim are_in(result, text) and result.size == edits.size
 
   var carets = List<Selection>(), at: Size = 0, growth = 0
-  for change in edits {
+  for index, change in edits {
+    invariant growth == growth_of(edits[..index])
+
+    prove landing(edits, index) == change.start + growth + change.text.size
     growth += change.text.size - (change.end - change.start)
 
     // An edit can join characters, as when a letter is typed before an accent.
@@ -101,7 +119,28 @@ fn carets_after(text: Str, edits: [Edit]) -> List<Selection> {
   carets
 }
 
-// The rest of this file is the proof of `splice`.
+// The rest of this file is the proof of `splice` and `carets_after`.
+
+spec fn growth_of(edits: [Edit]) -> Int {
+  edits.sum(change => change.text.size - (change.end - change.start))
+}
+
+// Where an edit's text ends in the new text.
+spec fn landing(edits: [Edit], index: Size) -> Int {
+  (edits.get(index)?.end else 0) + growth_of(edits[..min(index + 1, edits.size)])
+}
+
+proof fn land_in_order(edits: [Edit], size: Size) {
+  require are_in_order(edits), end_of(edits) <= size
+  claim 0 <= end_of(edits) + growth_of(edits)
+  claim every index in 0..edits.size { 0 <= landing(edits, index) <= size + growth_of(edits) }
+
+  if edits.last() is some(last) {
+    others = edits[..edits.size - 1]
+    land_in_order(others, last.start)
+    prove every index in 0..others.size { landing(edits, index) == landing(others, index) }
+  }
+}
 
 spec fn end_of(edits: [Edit]) -> Int { edits.last()?.end else 0 }
 

@@ -1,15 +1,19 @@
 // Finds lines. A line ends with LF or CR LF, or at the end of the text.
 
-import ./characters { Direction, is_stop }
+import ./characters { Direction, is_line_break, is_stop, is_within_line }
 
 // The offsets of a line's text, without its line break.
 pub data Line { start: Size, end: Size }
 
+// Says that this is one whole line of the text.
 pub spec fn Line.is_in(self, text: [u8]) -> Bool {
-  @start <= @end
+  is_within_line(text, @start, @end)
     and is_stop(text, @start)
     and is_stop(text, @end)
-    and every at in @start..@end { text[at] != '\n' }
+    and (@start == 0 or text[@start - 1] == '\n')
+    and (@end == text.size
+      or is_line_break(text, @end, @end + 1)
+      or is_line_break(text, @end, @end + 2))
 }
 
 pub fn around(text: Str, at: Size) -> Line {
@@ -52,7 +56,13 @@ pub fn Line.has(self, at: Size) -> Bool { @start <= at <= @end }
 pub fn Line.neighbor(self, text: Str, direction: Direction) -> Line? {
   proved require @is_in(text)
 
-  claim if result is some(line) { line.is_in(text) }
+  claim (result is none) == if direction == :backward { @start == 0 } else { @end == text.size }
+  claim if result is some(line) {
+    line.is_in(text) and match direction {
+      :backward => is_line_break(text, line.end, @start)
+      :forward => is_line_break(text, @end, line.start)
+    }
+  }
 
   edge = if direction == :backward { @start } else { @end }
   line_break = try characters.beside(text, edge, direction)

@@ -155,6 +155,8 @@ data Aim { index: Size, column: Int }
 // Moves the targets along the ruler's line. Preferred columns can be in any order, so they're
 // sorted to keep the ruler from starting again for each.
 fn place(take ruler: Ruler, edit aims: [Aim], edit targets: [Selection]) {
+  proved require every aim in aims { aim.index < targets.size }
+
   aims.sort_by(aim => aim.column)
   for aim in aims {
     at = ruler.offset_at(aim.column)

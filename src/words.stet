@@ -24,6 +24,8 @@ fn skip(text: Str, from: Size, direction: Direction, kind: Kind) -> Size {
 
   var at = from
   while characters.beside(text, at, direction) is some(character) and kind_of(character) == kind {
+    decreases (characters.edge_of(text, direction) - at).abs()
+
     at = direction.past(at, character)
   }
 

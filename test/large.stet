@@ -118,6 +118,33 @@ fn awkward_columns() {
   check("merging", moved.selections.size == 1 and editor.caret_points()[0].column == 0)
 }
 
+// The proofs rely on the unicode package to keep a line break whole, and apart from its neighbors.
+fn every_code_point() {
+  Console.print("Every code point, on both sides of a line break")
+  var text = "", ends = List<Selection>(), starts = List<Selection>()
+  for code in 0..=0x10_ffff {
+    c = Char.of(u32(code)) else continue
+    if c is '\r' | '\n' { continue }
+    for line_break in ["\n", "\r\n"] {
+      text.push_char(c)
+      ends.push(Selection.caret(text.size))
+      text.add(line_break)
+      starts.push(Selection.caret(text.size))
+      text.push_char(c)
+      text.push('\t')
+    }
+  }
+
+  var editor = Editor(text)
+  editor.set_selections(ends)
+  check("crossing", editor.apply(:move(:right)).selections == starts)
+  editor.apply(:move(:right))
+  editor.apply(:move(:left))
+  check("crossing back", editor.apply(:move(:left)).selections == ends)
+  editor.apply(:move(:left))
+  check("returning", editor.apply(:move(:right)).selections == ends)
+}
+
 fn main() {
   many_lines()
   one_word()
@@ -126,4 +153,5 @@ fn main() {
   near_matches("🇫🇷", "🇫")
   small_gaps()
   awkward_columns()
+  every_code_point()
 }
