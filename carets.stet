@@ -168,6 +168,15 @@ pub fn Editor.apply(edit self, command: Command) -> ignorable Outcome {
     }
   }
 
+  // Each caret goes where the motion takes it, and then those that collide merge.
+  claim if command is :move(motion) | :extend(motion) {
+    targets = motions.targets_of(old @text, @tab_width, before, motion)
+    wanted =
+      motions.unmerged(before, targets, motion, if command is :move(_) { :move } else { :extend })
+    motions.are_targets(old @text, motion, before, targets)
+      and @set.is_made_of(wanted, wanted[old @set.primary])
+  }
+
   var changes = List<Edit>(), copied = List<Text>()
   match command {
     :insert(typed) => changes = @insert(typed)

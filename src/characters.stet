@@ -26,11 +26,29 @@ pub spec fn is_within_line(text: [u8], start: Int, end: Int) -> Bool {
   0 <= start <= end <= text.size and every at in start..end { text[at] != '\n' }
 }
 
-spec fn could_be_character(text: [u8], start: Int, end: Int) -> Bool {
+spec fn is_piece(text: [u8], start: Int, end: Int) -> Bool {
   start < end
     and is_stop(text, start)
     and is_stop(text, end)
     and (is_line_break(text, start, end) or is_within_line(text, start, end))
+}
+
+// Says that one character lies between the two offsets, or that there's none left to pass.
+pub spec fn is_step(text: Str, from: Size, direction: Direction, to: Size) -> Bool {
+  opaque
+  is_stop(text, from) and match direction {
+    :backward if from == 0 => to == 0
+    :backward if is_amid_flags(text, from) => to == from - 2 * flag_letter_size
+    :backward => to == unicode.grapheme_start(text, from - 1)
+    :forward => to == from + (unicode.graphemes(text[from..]).first()?.size else 0)
+  }
+}
+
+// Says that a step in this direction gets somewhere if it can, and that it either stays in its line
+// or passes just one line break.
+pub spec fn is_short_step(text: Str, from: Size, direction: Direction, to: Size) -> Bool {
+  (start, end) = if direction == :backward { (to, from) } else { (from, to) }
+  if from == edge_of(text, direction) { to == from } else { is_piece(text, start, end) }
 }
 
 // Returns the offset on the other side of a character that's beside `at`.
@@ -45,6 +63,7 @@ pub fn Direction.past(self, at: Size, character: Str) -> Size {
 pub fn beside(text: Str, at: Size, direction: Direction) -> Str? {
   proved require is_stop(text, at)
 
+  claim if result is some(character) { is_step(text, at, direction, direction.past(at, character)) }
   claim (result is none) == (at == edge_of(text, direction))
   claim if result is some(character) {
     (start, end) = if direction == :backward {
@@ -53,7 +72,7 @@ pub fn beside(text: Str, at: Size, direction: Direction) -> Str? {
       (at, at + character.size)
     }
 
-    could_be_character(text, start, end) and character.bytes == text.bytes[start..end]
+    is_piece(text, start, end) and character.bytes == text.bytes[start..end]
   }
 
   character = match direction {
@@ -96,6 +115,7 @@ pub fn step(text: Str, from: Size, direction: Direction) -> Size {
   proved require is_stop(text, from)
 
   claim is_stop(text, result)
+  claim is_step(text, from, direction, result) and is_short_step(text, from, direction, result)
 
   direction.past(from, beside(text, from, direction) else return from)
 }

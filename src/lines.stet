@@ -5,15 +5,27 @@ import ./characters { Direction, is_line_break, is_stop, is_within_line }
 // The offsets of a line's text, without its line break.
 pub data Line { start: Size, end: Size }
 
+pub spec fn is_start(text: [u8], at: Size) -> Bool {
+  is_stop(text, at) and (at == 0 or is_line_break(text, at - 1, at))
+}
+
+pub spec fn is_end(text: [u8], at: Size) -> Bool {
+  is_stop(text, at)
+    and (at == text.size or is_line_break(text, at, at + 1) or is_line_break(text, at, at + 2))
+}
+
 // Says that this is one whole line of the text.
 pub spec fn Line.is_in(self, text: [u8]) -> Bool {
-  is_within_line(text, @start, @end)
-    and is_stop(text, @start)
-    and is_stop(text, @end)
-    and (@start == 0 or text[@start - 1] == '\n')
-    and (@end == text.size
-      or is_line_break(text, @end, @end + 1)
-      or is_line_break(text, @end, @end + 2))
+  is_start(text, @start) and is_within_line(text, @start, @end) and is_end(text, @end)
+}
+
+// Says that `lower` is on the line after the one that `upper` is on.
+pub spec fn are_neighbors(text: [u8], upper: Size, lower: Size) -> Bool {
+  any feed in upper..lower {
+    is_within_line(text, upper, feed)
+      and is_line_break(text, feed, feed + 1)
+      and is_within_line(text, feed + 1, lower)
+  }
 }
 
 pub fn around(text: Str, at: Size) -> Line {
@@ -52,17 +64,20 @@ pub fn between(text: Str, top: Int, bottom: Int) -> List<Line> {
 
 pub fn Line.has(self, at: Size) -> Bool { @start <= at <= @end }
 
+pub spec fn Line.has_neighbor(self, text: [u8], direction: Direction, neighbor: Line?) -> Bool {
+  match (neighbor, direction) {
+    (none, :backward) => @start == 0
+    (none, :forward) => @end == text.size
+    (some(line), :backward) => line.is_in(text) and is_line_break(text, line.end, @start)
+    (some(line), :forward) => line.is_in(text) and is_line_break(text, @end, line.start)
+  }
+}
+
 // Returns the line above or below, if there is one.
 pub fn Line.neighbor(self, text: Str, direction: Direction) -> Line? {
   proved require @is_in(text)
 
-  claim (result is none) == if direction == :backward { @start == 0 } else { @end == text.size }
-  claim if result is some(line) {
-    line.is_in(text) and match direction {
-      :backward => is_line_break(text, line.end, @start)
-      :forward => is_line_break(text, @end, line.start)
-    }
-  }
+  claim @has_neighbor(text, direction, result)
 
   edge = if direction == :backward { @start } else { @end }
   line_break = try characters.beside(text, edge, direction)
@@ -71,11 +86,19 @@ pub fn Line.neighbor(self, text: Str, direction: Direction) -> Line? {
 
 // Returns the start of the line that `at` is in.
 pub fn start_of(text: Str, at: Size) -> Size {
+  proved require is_stop(text, at)
+
+  claim is_start(text, result) and is_within_line(text, result, at)
+
   if text.bytes[..at].find_last('\n') is some(feed) { feed + 1 } else { 0 }
 }
 
 // Returns the end of the line that `at` is in, before its line break.
 pub fn end_of(text: Str, at: Size) -> Size {
+  proved require is_stop(text, at)
+
+  claim is_end(text, result) and is_within_line(text, at, result)
+
   end = at + text.bytes[at..].find_or_end('\n')
   if at < end < text.size and text[end - 1] == '\r' { end - 1 } else { end }
 }

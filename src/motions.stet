@@ -1,9 +1,9 @@
 // Works out where a motion takes each selection.
 
-import ./characters { Direction, edge_of }
+import ./characters { Direction, edge_of, is_short_step, is_step, is_stop, is_within_line }
 import ./columns { Ruler, TabWidth }
 import ./lines
-import ./selections { Selection, SelectionSet, are_in }
+import ./selections { Selection, SelectionSet, are_apart, are_in }
 import ./words
 
 pub type Motion =
@@ -27,6 +27,45 @@ table direction_of(motion: Motion) -> Direction {
   :right or :down or :word_right or :line_end or :text_end => :forward
 }
 
+// Says that the motion can take a caret from one offset to the other. This leaves open where in its
+// line a word ends, and which column a vertical motion comes to.
+spec fn reaches(text: Str, motion: Motion, from: Size, to: Size) -> Bool {
+  opaque
+
+  claim if result { is_stop(text, to) }
+
+  direction = direction_of(motion)
+  is_stop(text, to) and match motion {
+    :left | :right =>
+      is_step(text, from, direction, to) and is_short_step(text, from, direction, to)
+    :word_left | :word_right => is_short_step(text, from, direction, to)
+    :up if is_within_line(text, 0, from) => to == 0
+    :up => lines.are_neighbors(text, to, from)
+    :down if is_within_line(text, from, text.size) => to == text.size
+    :down => lines.are_neighbors(text, from, to)
+    :line_start => lines.is_start(text, to) and is_within_line(text, to, from)
+    :line_end => lines.is_end(text, to) and is_within_line(text, from, to)
+    :text_start => to == 0
+    :text_end => to == text.size
+  }
+}
+
+// A vertical motion keeps the preferred column, or else sets one. The others forget it.
+spec fn is_target(text: Str, motion: Motion, from: Selection, to: Selection) -> Bool {
+  to.is_empty()
+    and reaches(text, motion, from.head, to.head)
+    and if motion is :up | :down {
+      to.preferred_column is some(column) and column == (from.preferred_column else column)
+    } else {
+      to.preferred_column is none
+    }
+}
+
+pub spec fn are_targets(text: Str, motion: Motion, from: [Selection], to: [Selection]) -> Bool {
+  to.size == from.size
+    and every index in 0..from.size { is_target(text, motion, from[index], to[index]) }
+}
+
 // What a motion does with the selections that it starts from.
 pub type Mode =
   // Each becomes a caret.
@@ -38,6 +77,29 @@ pub type Mode =
   // Only the carets are extended, which selects all that a delete key removes.
   | extend_carets
 
+// What the selections are after a motion, before they merge.
+pub spec fn unmerged(
+  from: [Selection],
+  targets: [Selection],
+  motion: Motion,
+  mode: Mode,
+) -> [Selection] {
+  range_list(0, min(from.size, targets.size)).map(index => {
+    (selection, target) = (from[index], targets[index])
+    match (mode, motion, selection.is_empty()) {
+      (:move, :left, false) => Selection.caret(selection.start())
+      (:move, :right, false) => Selection.caret(selection.end())
+      (:move, _, _) => target
+      (:extend_carets, _, false) => selection
+      else => Selection {
+        anchor: selection.anchor,
+        head: target.head,
+        preferred_column: target.preferred_column,
+      }
+    }
+  })
+}
+
 pub fn moved(
   text: Str,
   tab_width: TabWidth,
@@ -48,12 +110,17 @@ pub fn moved(
   proved require are_in(set.items, text)
 
   claim are_in(result.items, text)
+  claim {
+    wanted = unmerged(set.items, targets_of(text, tab_width, set.items, motion), motion, mode)
+    result.is_made_of(wanted, wanted[set.primary])
+  }
 
   targets = targets_of(text, tab_width, set.items, motion)
   items = List.filled_by(set.items.size, index => {
     moved_one(set.items[index], targets[index], motion, mode)
   })
 
+  prove items == unmerged(set.items, targets, motion, mode)
   SelectionSet(items, set.primary)
 }
 
@@ -76,68 +143,126 @@ pub fn add_carets(text: Str, tab_width: TabWidth, edit set: SelectionSet, direct
   outermost = lines.around(text, edge_of(text, direction))
   sources = set.items.filter(selection => not outermost.has(selection.head))
   if sources.is_empty() { return }
-  added = vertical_targets(text, tab_width, sources, direction)
+  added =
+    vertical_targets(text, tab_width, sources, if direction == :backward { :up } else { :down })
   farthest = if direction == :backward { 0 } else { added.size - 1 }
   set.add(SelectionSet(added, farthest))
 }
 
 // Returns the caret that each selection's head moves to.
-fn targets_of(
+pub fn targets_of(
   text: Str,
   tab_width: TabWidth,
   selections: [Selection],
   motion: Motion,
 ) -> List<Selection> {
-  proved require are_in(selections, text)
+  proved require are_in(selections, text) and are_apart(selections)
 
-  claim result.size == selections.size and are_in(result, text)
+  claim are_targets(text, motion, selections, result)
 
-  direction = direction_of(motion)
-  match motion {
-    :up | :down => vertical_targets(text, tab_width, selections, direction)
-    :left | :right => scan(selections, direction, at => characters.step(text, at, direction))
-    :word_left | :word_right => scan(selections, direction, at => words.step(text, at, direction))
-    :line_start => scan(selections, direction, at => lines.start_of(text, at))
-    :line_end => scan(selections, direction, at => lines.end_of(text, at))
-    :text_start | :text_end => scan(selections, direction, _ => edge_of(text, direction))
+  if motion is :up | :down {
+    vertical_targets(text, tab_width, selections, motion)
+  } else {
+    scan(text, selections, motion)
   }
 }
 
-// Moves each head by `step`. A caret that the one behind it has passed stops at the same place,
+// Moves each head sideways. A caret that the one behind it has passed stops at the same place,
 // since stepping again for each would take quadratic time in a long line or word.
-fn scan(selections: [Selection], direction: Direction, step: fn(Size) -> Size) -> List<Selection> {
-  is_backward = direction == :backward
-  var heads = selections.map(selection => selection.head), targets = List<Selection>()
-  if is_backward { heads.reverse() }
-  for head in heads {
-    reached = targets.last()?.head else head
+fn scan(text: Str, selections: [Selection], motion: Motion) -> List<Selection> {
+  proved require are_in(selections, text) and are_apart(selections) and motion is not :up | :down
+
+  claim are_targets(text, motion, selections, result)
+
+  is_backward = direction_of(motion) == :backward
+  var targets = List.filled(selections.size, Selection.caret(0)), behind: Size? = none
+  for done in 0..selections.size {
+    invariant targets.size == selections.size
+    invariant every index in 0..selections.size {
+      if (if is_backward { index >= selections.size - done } else { index < done }) {
+        is_target(text, motion, selections[index], targets[index])
+      }
+    }
+
+    invariant if behind is some(to) {
+      done > 0 and to == targets[if is_backward { selections.size - done } else { done - 1 }].head
+    }
+
+    index = if is_backward { selections.size - 1 - done } else { done }
+    head = selections[index].head
+    reached = behind else head
     is_passed = if is_backward { reached < head } else { reached > head }
-    targets.push(Selection.caret(if is_passed { reached } else { step(head) }))
+    at = if is_passed and motion is not :left | :right { reached } else { step(text, head, motion) }
+    prove reaches(text, motion, head, at) by {
+      if is_passed and motion is not :left | :right {
+        passing(
+          text,
+          motion,
+          selections[if is_backward { index + 1 } else { index - 1 }].head,
+          head,
+          at,
+        )
+      }
+    }
+
+    targets[index] = Selection.caret(at)
+    behind = at
   }
 
-  if is_backward { targets.reverse() }
   targets
+}
+
+fn step(text: Str, from: Size, motion: Motion) -> Size {
+  proved require is_stop(text, from) and motion is not :up | :down
+
+  claim reaches(text, motion, from, result)
+
+  direction = direction_of(motion)
+  match motion {
+    :left | :right => characters.step(text, from, direction)
+    :word_left | :word_right => words.step(text, from, direction)
+    :line_start => lines.start_of(text, from)
+    :line_end => lines.end_of(text, from)
+    :text_start | :text_end => edge_of(text, direction)
+    :up | :down => never
+  }
 }
 
 fn vertical_targets(
   text: Str,
   tab_width: TabWidth,
   selections: [Selection],
-  direction: Direction,
+  motion: Motion,
 ) -> List<Selection> {
-  proved require are_in(selections, text)
+  proved require are_in(selections, text) and motion is :up | :down
 
-  claim result.size == selections.size and are_in(result, text)
+  claim are_targets(text, motion, selections, result)
 
+  direction = direction_of(motion)
   var targets = List<Selection>(), aims = List<Aim>()
   while selections.get(targets.size) is some(first) {
+    invariant targets.size <= selections.size
+    invariant every index in 0..targets.size {
+      is_target(text, motion, selections[index], targets[index])
+    }
+
     // The carets on one line share their rulers.
     line = lines.around(text, first.head)
     neighbor = line.neighbor(text, direction)
     at = neighbor?.start else edge_of(text, direction)
+    proof line_by_line(text, motion, line, neighbor)
     var ruler = Ruler(text, line, tab_width)
     aims.clear()
     while selections.get(targets.size) is some(selection) and line.has(selection.head) {
+      invariant targets.size <= selections.size
+      invariant every index in 0..targets.size {
+        is_target(text, motion, selections[index], targets[index])
+      }
+
+      invariant every aim in aims {
+        aim.index < targets.size and line.has(selections[aim.index].head)
+      }
+
       column = selection.preferred_column else ruler.column_of(selection.head)
       aims.push(Aim { index: targets.size, column })
       targets.push(Selection { anchor: at, head: at, preferred_column: column })
@@ -157,9 +282,47 @@ data Aim { index: Size, column: Int }
 fn place(take ruler: Ruler, edit aims: [Aim], edit targets: [Selection]) {
   proved require every aim in aims { aim.index < targets.size }
 
+  claim targets.size == old targets.size and every aim in aims {
+    any earlier in old aims { earlier == aim }
+  }
+
+  claim every index, target in targets {
+    target == (old targets)[index]
+      or ((any aim in old aims { aim.index == index })
+        and target.is_empty()
+        and is_stop((old ruler).text, target.head)
+        and (old ruler).line.has(target.head)
+        and target.preferred_column == (old targets)[index].preferred_column)
+  }
+
   aims.sort_by(aim => aim.column)
   for aim in aims {
     at = ruler.offset_at(aim.column)
     targets[aim.index] = Selection { ..targets[aim.index], anchor: at, head: at }
+  }
+}
+
+// A motion that passes over a place could have started there, unless it only passes one character.
+proof fn passing(text: Str, motion: Motion, from: Size, over: Size, to: Size) {
+  require motion is not :left | :right | :up | :down
+  require reaches(text, motion, from, to), is_stop(text, over)
+  require if direction_of(motion) == :backward { to < over <= from } else { from <= over < to }
+  claim reaches(text, motion, over, to)
+}
+
+// A vertical motion can go from anywhere in a line to anywhere in its neighbor.
+proof fn line_by_line(text: Str, motion: Motion, line: lines.Line, neighbor: lines.Line?) {
+  require motion is :up | :down, line.is_in(text)
+  require line.has_neighbor(text, direction_of(motion), neighbor)
+  claim every from: Size {
+    every to: Size {
+      is_there = if neighbor is some(next) {
+        next.has(to)
+      } else {
+        to == edge_of(text, direction_of(motion))
+      }
+
+      if line.has(from) and is_there and is_stop(text, to) { reaches(text, motion, from, to) }
+    }
   }
 }

@@ -1,7 +1,7 @@
 // Finds the edges of words. A word is a run of letters, digits and underscores, in any script.
 
 import unicode
-import ./characters { Direction, is_stop }
+import ./characters { Direction, is_stop, is_within_line }
 import ./selections { Selection }
 
 type Kind = word | symbol | blank | line_break
@@ -18,13 +18,18 @@ fn kind_of(character: Str) -> Kind {
 
 // Moves past all of the neighboring characters that are of one kind.
 fn skip(text: Str, from: Size, direction: Direction, kind: Kind) -> Size {
-  proved require is_stop(text, from)
+  proved require is_stop(text, from) and kind != :line_break
 
-  claim is_stop(text, result)
+  claim is_stop(text, result) and stays_in_line(text, from, direction, result)
+  claim if characters.beside(text, from, direction) returns some(first)
+      and kind_of(first) returns nearest {
+    (result != from) == (nearest == kind)
+  }
 
   var at = from
   while characters.beside(text, at, direction) is some(character) and kind_of(character) == kind {
     decreases (characters.edge_of(text, direction) - at).abs()
+    invariant is_stop(text, at) and stays_in_line(text, from, direction, at)
 
     at = direction.past(at, character)
   }
@@ -32,12 +37,20 @@ fn skip(text: Str, from: Size, direction: Direction, kind: Kind) -> Size {
   at
 }
 
+spec fn stays_in_line(text: [u8], from: Size, direction: Direction, to: Size) -> Bool {
+  if direction == :backward {
+    is_within_line(text, to, from)
+  } else {
+    is_within_line(text, from, to)
+  }
+}
+
 // Moves past any blanks, and then past one word or one run of symbols. A line break is a step of
 // its own, so that deleting a word never takes another line's text with it.
 pub fn step(text: Str, from: Size, direction: Direction) -> Size {
   proved require is_stop(text, from)
 
-  claim is_stop(text, result)
+  claim is_stop(text, result) and characters.is_short_step(text, from, direction, result)
 
   at = skip(text, from, direction, :blank)
   character = characters.beside(text, at, direction) else return at
