@@ -161,6 +161,14 @@ pub fn Editor.apply(edit self, command: Command) -> ignorable Outcome {
     else => result.edits.is_empty()
   }
 
+  // A delete removes what's selected, and what each bare caret would move over, and nothing else.
+  claim if command is :delete(motion) {
+    targets = motions.targets_of(old @text, @tab_width, before, motion)
+    motions.are_targets(old @text, motion, before, targets) and every at: Size {
+      edits.removes(result.edits, at) == motions.is_swept(before, targets, at)
+    }
+  }
+
   claim if command is :copy_selected | :cut_selected {
     result.copied.size == before.size and every index, selection in before {
       some(result.copied[index].bytes)

@@ -1,7 +1,7 @@
 // Turns selections into edits, and applies those to the text in one pass.
 
 import ./characters { is_stop }
-import ./selections { Selection, SelectionSet, are_in }
+import ./selections { Selection, SelectionSet, are_in, is_selected }
 
 // Replaces the bytes from `start` up to `end` with `text`. The offsets of all of a command's edits
 // are in the text as it was before that command, so apply them from the last to the first.
@@ -23,6 +23,11 @@ pub spec fn applied(text: [u8], edits: [Edit]) -> [u8]? {
   last = edits.last() else return text
   if not (last.start <= last.end <= text.size) { return none }
   applied(text[..last.start] + last.text.bytes + text[last.end..], edits[..edits.size - 1])
+}
+
+// Says whether the edits remove the byte at offset `at`.
+pub spec fn removes(edits: [Edit], at: Int) -> Bool {
+  any change in edits { change.start <= at < change.end }
 }
 
 spec fn replaces(change: Edit, selection: Selection, piece: [u8]) -> Bool {
@@ -52,6 +57,10 @@ pub fn replace_selections(
 
   claim are_in_order(result) and are_in(selections.items, text)
   claim replace_each(result, (old selections).items, pieces.map(piece => piece.bytes))
+  claim every at: Size {
+    removes(result, at) == is_selected((old selections).items, at)
+  }
+
   claim applied((old text).bytes, result) is some(bytes) and bytes == text.bytes
 
   all = List.filled_by(pieces.size, index => {

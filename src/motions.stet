@@ -3,7 +3,7 @@
 import ./characters { Direction, edge_of, is_short_step, is_step, is_stop, is_within_line }
 import ./columns { Ruler, TabWidth }
 import ./lines
-import ./selections { Selection, SelectionSet, are_apart, are_in }
+import ./selections { Selection, SelectionSet, are_apart, are_in, is_selected }
 import ./words
 
 pub type Motion =
@@ -100,6 +100,15 @@ pub spec fn unmerged(
   })
 }
 
+// Says whether the byte at offset `at` is selected, or lies between a bare caret and its target.
+pub spec fn is_swept(from: [Selection], targets: [Selection], at: Int) -> Bool {
+  any index in 0..min(from.size, targets.size) {
+    selection = from[index]
+    other_end = if selection.is_empty() { targets[index].head } else { selection.anchor }
+    selection.head <= at < other_end or other_end <= at < selection.head
+  }
+}
+
 pub fn moved(
   text: Str,
   tab_width: TabWidth,
@@ -115,12 +124,23 @@ pub fn moved(
     result.is_made_of(wanted, wanted[set.primary])
   }
 
+  claim if mode == :extend_carets {
+    reached = targets_of(text, tab_width, set.items, motion)
+    every at: Size {
+      is_selected(result.items, at) == is_swept(set.items, reached, at)
+    }
+  }
+
   targets = targets_of(text, tab_width, set.items, motion)
   items = List.filled_by(set.items.size, index => {
     moved_one(set.items[index], targets[index], motion, mode)
   })
 
   prove items == unmerged(set.items, targets, motion, mode)
+  prove if mode == :extend_carets {
+    every at: Size { is_selected(items, at) == is_swept(set.items, targets, at) }
+  }
+
   SelectionSet(items, set.primary)
 }
 
