@@ -176,6 +176,17 @@ pub fn Editor.apply(edit self, command: Command) -> ignorable Outcome {
     }
   }
 
+  // An edit leaves a caret where each selection was. A delete first selects what it will remove.
+  claim match command {
+    :insert(_) | :paste(_) | :cut_selected =>
+      edits.leave_carets(@text, result.edits, old @set, @set)
+    :delete(motion) => {
+      swept = motions.moved(old @text, @tab_width, old @set, motion, :extend_carets)
+      edits.leave_carets(@text, result.edits, swept, @set)
+    }
+    else => true
+  }
+
   // Each caret goes where the motion takes it, and then those that collide merge.
   claim if command is :move(motion) | :extend(motion) {
     targets = motions.targets_of(old @text, @tab_width, before, motion)

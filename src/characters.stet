@@ -120,17 +120,33 @@ pub fn step(text: Str, from: Size, direction: Direction) -> Size {
   direction.past(from, beside(text, from, direction) else return from)
 }
 
+// Says that `rounded` is `at`, or else the end of a character that `at` is inside.
+pub spec fn rounds_to(text: Str, at: Int, rounded: Size) -> Bool {
+  opaque
+  rounded == at or any start: Size {
+    start < at < rounded and is_step(text, start, :forward, rounded)
+  }
+}
+
 // Returns the first boundary that's at or after both `at` and `known`, which has to be a boundary.
 pub fn round_up(text: Str, known: Size, at: Size) -> Size {
   require at <= text.size
   proved require is_stop(text, known)
 
-  claim is_stop(text, result) and known <= result
+  claim is_stop(text, result) and known <= result and at <= result
+  claim if at <= known { result == known } else { rounds_to(text, at, result) }
 
   if at <= known { return known }
-  start = known + unicode.grapheme_start(text[known..], at - known)
-  if cuts_line_break(text, start) { misread_line_break() }
-  if start == at { at } else { step(text, start, :forward) }
+  var boundary: Size = known + unicode.grapheme_start(text[known..], at - known)
+  if cuts_line_break(text, boundary) { misread_line_break() }
+  while boundary < at {
+    decreases text.size - boundary
+    invariant is_stop(text, boundary) and (boundary <= at or rounds_to(text, at, boundary))
+
+    boundary = step(text, boundary, :forward)
+  }
+
+  boundary
 }
 
 // Returns the lowest of the offsets that isn't a boundary.

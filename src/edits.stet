@@ -1,7 +1,7 @@
 // Turns selections into edits, and applies those to the text in one pass.
 
-import ./characters { is_stop }
-import ./selections { Selection, SelectionSet, are_in, is_selected }
+import ./characters { is_stop, rounds_to }
+import ./selections { Selection, SelectionSet, are_in, carets_merge, is_selected }
 
 // Replaces the bytes from `start` up to `end` with `text`. The offsets of all of a command's edits
 // are in the text as it was before that command, so apply them from the last to the first.
@@ -46,6 +46,38 @@ pub spec fn replace_each(edits: [Edit], selections: [Selection], pieces: [[u8]])
     }
 }
 
+// Where an offset of the old text is in the new one. It's after any text that's inserted there.
+spec fn shifted(edits: [Edit], at: Int) -> Int {
+  at + edits.sum(change => if change.end <= at {
+    change.text.size - (change.end - change.start)
+  } else {
+    0
+  })
+}
+
+spec fn lands_on(text: Str, edits: [Edit], replaced: Selection, caret: Selection) -> Bool {
+  caret == Selection.caret(caret.head)
+    and rounds_to(text, shifted(edits, replaced.end()), caret.head)
+}
+
+// Each selection has left a caret at the end of what replaced it, and there are no other carets.
+// `text` is what the edits produced.
+pub spec fn leave_carets(
+  text: Str,
+  edits: [Edit],
+  replaced: SelectionSet,
+  left: SelectionSet,
+) -> Bool {
+  opaque
+  every selection in replaced.items {
+    any caret in left.items { lands_on(text, edits, selection, caret) }
+  }
+    and every caret in left.items {
+      any selection in replaced.items { lands_on(text, edits, selection, caret) }
+    }
+    and lands_on(text, edits, replaced.items[replaced.primary], left.items[left.primary])
+}
+
 // Replaces each selection with its piece, and leaves a caret after each piece.
 pub fn replace_selections(
   edit text: Text,
@@ -56,6 +88,7 @@ pub fn replace_selections(
   proved require are_in(selections.items, text)
 
   claim are_in_order(result) and are_in(selections.items, text)
+  claim leave_carets(text, result, old selections, selections)
   claim replace_each(result, (old selections).items, pieces.map(piece => piece.bytes))
   claim every at: Size {
     removes(result, at) == is_selected((old selections).items, at)
@@ -72,7 +105,17 @@ pub fn replace_selections(
   proof land_in_order(all, text.size)
   prove growth_of(edits) == growth_of(all)
   text = splice(text, edits)
-  selections = SelectionSet(carets_after(text, all), selections.primary)
+  carets = carets_after(text, all)
+  prove every index, selection in selections.items {
+    lands_on(text, edits, selection, carets[index])
+  } by {
+    prove shifted(edits, selection.end()) == shifted(all, selection.end())
+    shift_to_landing(all, index)
+  }
+
+  spec unmerged = carets
+  selections = SelectionSet(carets, selections.primary)
+  proof carets_merge(selections, unmerged, unmerged[(old selections).primary])
   edits
 }
 
@@ -110,13 +153,19 @@ pub fn room_for(text: Str, edits: [Edit]) -> Size {
 // Returns a caret at the end of each edit's text. `text` is what the edits produced.
 fn carets_after(text: Str, edits: [Edit]) -> List<Selection> {
   proved require every index in 0..edits.size { 0 <= landing(edits, index) <= text.size }
+  proved require are_in_order(edits)
 
   claim are_in(result, text) and result.size == edits.size
+  claim every index, caret in result {
+    caret == Selection.caret(caret.head) and rounds_to(text, landing(edits, index), caret.head)
+  }
 
   var carets = List<Selection>(), at: Size = 0, growth = 0
   for index, change in edits {
-    invariant growth == growth_of(edits[..index])
+    invariant growth == growth_of(edits[..index]) and carets.size == index
+    invariant if index == 0 { at == 0 } else { rounds_to(text, landing(edits, index - 1), at) }
 
+    prove if index > 0 { landing(edits, index - 1) <= landing(edits, index) }
     prove landing(edits, index) == change.start + growth + change.text.size
     growth += change.text.size - (change.end - change.start)
 
@@ -152,6 +201,12 @@ proof fn land_in_order(edits: [Edit], size: Size) {
 }
 
 spec fn end_of(edits: [Edit]) -> Int { edits.last()?.end else 0 }
+
+proof fn shift_to_landing(edits: [Edit], index: Size) {
+  require index < edits.size
+  require every other, change in edits { (change.end <= edits[index].end) == (other <= index) }
+  claim shifted(edits, edits[index].end) == landing(edits, index)
+}
 
 spec fn is_chain(edits: [Edit]) -> Bool {
   last = edits.last() else return true

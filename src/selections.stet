@@ -117,6 +117,15 @@ pub spec fn SelectionSet.is_made_of(self, wanted: [Selection], newest: Selection
   is_merge_of(@items, wanted) and @items[@primary].contains(newest)
 }
 
+// Carets only merge with those at the same place.
+pub proof fn carets_merge(set: SelectionSet, carets: [Selection], newest: Selection) {
+  require set.is_made_of(carets, newest), carets.has(newest)
+  require every caret in carets { caret == Selection.caret(caret.head) }
+  claim every item in set.items { carets.has(item) }
+  claim every caret in carets { set.items.has(caret) }
+  claim set.items[set.primary] == newest
+}
+
 // Sorts the selections, and merges those that collide. `primary` is an index into `selections`.
 pub fn SelectionSet.new(take selections: List<Selection>, primary: Size) -> SelectionSet {
   require primary < selections.size
