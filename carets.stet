@@ -196,6 +196,25 @@ pub fn Editor.apply(edit self, command: Command) -> ignorable Outcome {
       and @set.is_made_of(wanted, wanted[old @set.primary])
   }
 
+  // No selection is lost by adding others.
+  claim if command is :add_above | :add_below | :add(_) | :add_next_match {
+    every selection in before { selections.holds(result.selections, selection) }
+  }
+
+  claim match command {
+    :copy_selected => identical(self, old self)
+    :add_above => motions.have_added(@text, old @set, :backward, @set)
+    :add_below => motions.have_added(@text, old @set, :forward, @set)
+    :select(region) => identical(@set, regions.selections_in(old @text, @tab_width, region))
+    :add(region) => {
+      added = regions.selections_in(old @text, @tab_width, region)
+      @set.is_made_of(before + added.items, added.items[added.primary])
+    }
+    :add_next_match => matches.has_added_next(@text, old @set, @set)
+    :keep_primary => result.selections == [before[old @set.primary]]
+    :insert(_) | :paste(_) | :cut_selected | :delete(_) | :move(_) | :extend(_) => true
+  }
+
   var changes = List<Edit>(), copied = List<Text>()
   match command {
     :insert(typed) => changes = @insert(typed)
@@ -211,7 +230,10 @@ pub fn Editor.apply(edit self, command: Command) -> ignorable Outcome {
     :add_above => motions.add_carets(@text, @tab_width, edit @set, :backward)
     :add_below => motions.add_carets(@text, @tab_width, edit @set, :forward)
     :select(region) => @set = regions.selections_in(@text, @tab_width, region)
-    :add(region) => @set.add(regions.selections_in(@text, @tab_width, region))
+    :add(region) => {
+      added = regions.selections_in(@text, @tab_width, region)
+      @set.add(added.items, added.primary)
+    }
     :add_next_match => matches.add_next(@text, edit @set)
     :keep_primary => @set = SelectionSet([@set.items[@set.primary]], 0)
   }

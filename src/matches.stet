@@ -1,48 +1,83 @@
 // Selects the next occurrence of the selected text.
 
-import ./characters { is_stop }
+import ./characters { is_stop, is_within_line }
 import ./occurrences
-import ./selections { Selection, SelectionSet, are_in }
+import ./selections { Selection, SelectionSet, are_apart, are_in, holds }
 import ./words
+
+// Says that `found` has the same text as the primary selection, and that none of it is selected
+// yet.
+spec fn is_match(text: [u8], set: SelectionSet, found: Selection) -> Bool {
+  primary = set.items[set.primary]
+  primary.is_in(text)
+    and found.is_in(text)
+    and found.anchor < found.head
+    and text[found.anchor..found.head] == text[primary.start()..primary.end()]
+    and every selection in set.items {
+      selection.is_empty() or not overlap(selection, found.anchor, found.head)
+    }
+}
+
+spec fn overlap(selection: Selection, start: Int, end: Int) -> Bool {
+  selection.start() < end and start < selection.end()
+}
+
+// Says that `after` is `before`, or that a bare caret has grown within its line.
+spec fn is_widened(text: [u8], before: Selection, after: Selection) -> Bool {
+  after == before
+    or (before.is_empty()
+      and after.anchor <= before.head <= after.head
+      and is_within_line(text, after.anchor, after.head))
+}
+
+// Says what `add_next` may do. This leaves open which match is next, and where a word ends.
+pub spec fn has_added_next(text: [u8], before: SelectionSet, after: SelectionSet) -> Bool {
+  opaque
+  if before.items[before.primary].is_empty() {
+    any widened: List<Selection> {
+      widened.size == before.items.size
+        and after.is_made_of(widened, widened[before.primary])
+        and every index, selection in before.items { is_widened(text, selection, widened[index]) }
+    }
+  } else {
+    identical(after, before) or any found: Selection {
+      is_match(text, before, found) and after.is_made_of(before.items + [found], found)
+    }
+  }
+}
 
 pub fn add_next(text: Str, edit set: SelectionSet) {
   proved require are_in(set.items, text)
 
-  claim are_in(set.items, text)
+  claim are_in(set.items, text) and has_added_next(text, old set, set)
+  claim every selection in (old set).items { holds(set.items, selection) }
 
   if set.items[set.primary].is_empty() {
     set = with_words_selected(text, set)
   } else if next_match(text, set) is some(found) {
-    set.add(SelectionSet([found], 0))
+    set.add([found], 0)
   }
 }
 
 fn next_match(text: Str, set: SelectionSet) -> Selection? {
   proved require are_in(set.items, text) and not set.items[set.primary].is_empty()
 
-  claim if result is some(found) { found.is_in(text) }
+  claim if result is some(found) { is_match(text, set, found) }
 
   primary = set.items[set.primary]
   wanted = text[primary.start()..primary.end()]
 
   // Only the gaps between selections are searched, so a match never overlaps one. The search
   // starts after the primary selection, and wraps around to end before it.
-  taken = (set.items[set.primary + 1..] + set.items[..set.primary + 1]).filter(
-    item => not item.is_empty()
-  )
-  prove is_stop(text, 0)
-  var from = primary.end()
-  for next in taken {
-    invariant is_stop(text, from)
-
-    found = if from <= next.start() {
-      find(text, wanted, from, next.start())
-    } else {
-      find(text, wanted, from, text.size) else find(text, wanted, 0, next.start())
-    }
-
-    if found is not none { return found }
-    from = next.end()
+  taken = set.items.filter(item => not item.is_empty())
+  prove are_apart(taken) and are_in(taken, text) and is_stop(text, 0)
+  first = taken.count(item => item.start() < primary.end())
+  for step in 0..taken.size + 1 {
+    gap = (first + step) % (taken.size + 1)
+    start = if gap == 0 { 0 } else { taken[gap - 1].end() }
+    end = if gap == taken.size { text.size } else { taken[gap].start() }
+    prove every item in taken { not overlap(item, start, end) }
+    if find(text, wanted, start, end) is some(found) { return found }
   }
 
   none
@@ -52,7 +87,11 @@ fn next_match(text: Str, set: SelectionSet) -> Selection? {
 fn find(text: Str, wanted: Str, start: Size, end: Size) -> Selection? {
   proved require not wanted.is_empty() and is_stop(text, start)
 
-  claim if result is some(found) { found.is_in(text) }
+  claim if result is some(found) {
+    found.is_in(text)
+      and start <= found.anchor < found.head <= end
+      and text.bytes[found.anchor..found.head] == wanted.bytes
+  }
 
   gap = text.bytes[start..end]
   var at: Size = try gap.find_bytes(wanted), stride: Size = 0
@@ -80,9 +119,19 @@ fn with_words_selected(text: Str, set: SelectionSet) -> SelectionSet {
   proved require are_in(set.items, text)
 
   claim are_in(result.items, text)
+  claim if set.items[set.primary].is_empty() { has_added_next(text, set, result) }
+  claim every selection in set.items { holds(result.items, selection) }
 
   var items = List<Selection>(), word: Selection? = none
-  for selection in set.items {
+  for index, selection in set.items {
+    invariant items.size == index and are_in(items, text)
+    invariant every done in 0..index { is_widened(text, set.items[done], items[done]) }
+    invariant if word is some(last) {
+      last.is_in(text)
+        and is_within_line(text, last.anchor, last.head)
+        and every later in index..set.items.size { last.anchor <= set.items[later].head }
+    }
+
     if not selection.is_empty() {
       items.push(selection)
       continue

@@ -3,7 +3,7 @@
 import ./characters { Direction, edge_of, is_short_step, is_step, is_stop, is_within_line }
 import ./columns { Ruler, TabWidth }
 import ./lines
-import ./selections { Selection, SelectionSet, are_apart, are_in, is_selected }
+import ./selections { Selection, SelectionSet, are_apart, are_in, holds, is_selected }
 import ./words
 
 pub type Motion =
@@ -154,19 +154,44 @@ fn moved_one(selection: Selection, target: Selection, motion: Motion, mode: Mode
   }
 }
 
+// Says that each selection has added a caret on the next line, if it has one in that direction.
+pub spec fn have_added(
+  text: Str,
+  before: SelectionSet,
+  direction: Direction,
+  after: SelectionSet,
+) -> Bool {
+  opaque
+  is_up = direction == :backward
+  sources = before.items.filter(selection => {
+    not if is_up {
+      is_within_line(text, 0, selection.head)
+    } else {
+      is_within_line(text, selection.head, text.size)
+    }
+  })
+
+  if sources.size == 0 { return identical(after, before) }
+  any added: List<Selection> {
+    are_targets(text, if is_up { :up } else { :down }, sources, added)
+      and after.is_made_of(before.items + added, added[if is_up { 0 } else { added.size - 1 }])
+  }
+}
+
 // Adds a caret above or below each one, and makes the farthest of them the primary selection.
 pub fn add_carets(text: Str, tab_width: TabWidth, edit set: SelectionSet, direction: Direction) {
   proved require are_in(set.items, text)
 
-  claim are_in(set.items, text)
+  claim are_in(set.items, text) and have_added(text, old set, direction, set)
+  claim every selection in (old set).items { holds(set.items, selection) }
 
   outermost = lines.around(text, edge_of(text, direction))
   sources = set.items.filter(selection => not outermost.has(selection.head))
   if sources.is_empty() { return }
-  added =
-    vertical_targets(text, tab_width, sources, if direction == :backward { :up } else { :down })
+  motion: Motion = if direction == :backward { :up } else { :down }
+  added = vertical_targets(text, tab_width, sources, motion)
   farthest = if direction == :backward { 0 } else { added.size - 1 }
-  set.add(SelectionSet(added, farthest))
+  set.add(added, farthest)
 }
 
 // Returns the caret that each selection's head moves to.

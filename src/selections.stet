@@ -139,13 +139,15 @@ pub fn SelectionSet.new(take selections: List<Selection>, primary: Size) -> Sele
   SelectionSet { items, primary: holder }
 }
 
-// Adds the other set's selections, and takes its primary one. Of two selections of the same text,
-// the old one is kept, with its preferred column.
-pub fn SelectionSet.add(edit self, other: SelectionSet) {
-  claim @is_made_of(old @items + other.items, other.items[other.primary])
+// Adds more selections, of which the one at `primary` becomes the primary one. Of two selections of
+// the same text, the old one is kept, with its preferred column.
+pub fn SelectionSet.add(edit self, added: [Selection], primary: Size) {
+  require primary < added.size
 
-  primary = @items.size + other.primary
-  self = SelectionSet(@items + other.items, primary)
+  claim @is_made_of(old @items + added, added[primary])
+
+  newest = @items.size + primary
+  self = SelectionSet(@items + added, newest)
 }
 
 fn merge_sorted(selections: [Selection]) -> List<Selection> {

@@ -63,7 +63,11 @@ pub fn step(text: Str, from: Size, direction: Direction) -> Size {
 pub fn around(text: Str, at: Size) -> Selection? {
   proved require is_stop(text, at)
 
-  claim if result is some(word) { word.is_in(text) }
+  claim if result is some(word) {
+    word.is_in(text)
+      and word.anchor <= at <= word.head
+      and is_within_line(text, word.anchor, word.head)
+  }
 
   word = Selection {
     anchor: skip(text, at, :backward, :word),
