@@ -98,6 +98,8 @@ pub type Editor { pub readonly text: Text, pub readonly tab_width: TabWidth, set
 // Starts with one caret, at the start of the text.
 pub fn Editor.new(take text: Text, tab_width: TabWidth = 4) -> Editor {
   claim never panics
+  claim result.text == old text and result.tab_width == tab_width
+  claim result.selections() == [Selection.caret(0)]
 
   Editor { text, tab_width, set: SelectionSet([Selection.caret(0)], 0) }
 }
@@ -125,6 +127,13 @@ pub fn Editor.set_selections(edit self, wanted: [Selection], primary: Size = 0)
   claim if succeeds { @set.is_made_of(wanted, wanted[primary]) }
   claim @text == old @text and @tab_width == old @tab_width
 
+  // It only refuses for the reason that it gives.
+  claim (fails :no_primary) == (primary >= wanted.size)
+  claim if fails :misplaced(offset) {
+    not characters.is_plain_boundary(@text, offset)
+      and any selection in wanted { offset == selection.anchor or offset == selection.head }
+  }
+
   if primary >= wanted.size { fail :no_primary }
   offsets = wanted.flat_map(selection => [selection.anchor, selection.head])
   if characters.find_misplaced(@text, offsets) is some(offset) { fail :misplaced(offset) }
@@ -137,6 +146,7 @@ pub fn Editor.apply(edit self, command: Command) -> ignorable Outcome {
   claim terminates
 
   claim result.selections == @selections() and selections.are_apart(result.selections)
+  claim @tab_width == old @tab_width
 
   // Nothing is deleted twice, and the edits account for every change to the text.
   claim edits.are_in_order(result.edits)
@@ -174,6 +184,8 @@ pub fn Editor.apply(edit self, command: Command) -> ignorable Outcome {
       some(result.copied[index].bytes)
         == (old @text).bytes.slice(selection.start(), selection.end())
     }
+  } else {
+    result.copied.is_empty()
   }
 
   // An edit leaves a caret where each selection was. A delete first selects what it will remove.

@@ -15,6 +15,14 @@ pub spec fn is_stop(text: [u8], at: Int) -> Bool {
   text.is_boundary(at) and not (0 < at < text.size and text[at - 1] == '\r' and text[at] == '\n')
 }
 
+// An end of the text is sure to be a boundary, and so is a place between printable ASCII
+// characters.
+pub spec fn is_plain_boundary(text: [u8], at: Int) -> Bool {
+  at == 0
+    or at == text.size
+    or (0 < at < text.size and 32 <= text[at - 1] < 127 and 32 <= text[at] < 127)
+}
+
 // Says that the bytes from `start` up to `end` are one LF or CR LF.
 pub spec fn is_line_break(text: [u8], start: Int, end: Int) -> Bool {
   0 <= start < end <= text.size
@@ -134,6 +142,7 @@ pub fn round_up(text: Str, known: Size, at: Size) -> Size {
   proved require is_stop(text, known)
 
   claim is_stop(text, result) and known <= result and at <= result
+  claim if known <= at and is_plain_boundary(text, at) { result == at }
   claim if at <= known { result == known } else { rounds_to(text, at, result) }
 
   if at <= known { return known }
@@ -155,8 +164,13 @@ pub fn find_misplaced(text: Str, offsets: [Size]) -> Size? {
     every offset in offsets { is_stop(text, offset) }
   }
 
+  claim if result is some(offset) { offsets.has(offset) and not is_plain_boundary(text, offset) }
+
   var known: Size = 0
-  for offset in offsets.sorted() {
+  sorted = offsets.sorted()
+  for index, offset in sorted {
+    invariant is_stop(text, known) and known == if index == 0 { 0 } else { sorted[index - 1] }
+
     if offset > text.size or round_up(text, known, offset) != offset { return offset }
     known = offset
   }

@@ -15,7 +15,8 @@ pub spec fn is_next(bytes: [u8], wanted: [u8], last: Int, at: Int) -> Bool {
 // Returns the next occurrence after the one at `last`. `stride` is how far that one was from the
 // one before it, or 0 if that isn't known.
 pub fn after(bytes: [u8], wanted: [u8], last: Size, stride: Size) -> Size? {
-  proved require wanted.size > 0 and appears_at(bytes, wanted, last)
+  require wanted.size > 0 and stride <= last <= bytes.size - wanted.size
+  proved require appears_at(bytes, wanted, last)
   proved require if stride > 0 {
     appears_at(bytes, wanted, last - stride) and is_next(bytes, wanted, last - stride, last)
   }

@@ -29,6 +29,12 @@ test "a copy returns each selection's text, and changes nothing" {
   expect picture_of(editor) == "^ab| | «c\nd»"
 }
 
+test "a single selection goes to the clipboard as it is" {
+  piece = each("a", "a\n", "a\r", "a\nb")
+  var editor = editor_of("^{piece}|")
+  expect editor.apply(:copy_selected).clipboard_text() == piece
+}
+
 test "a cut deletes only what's selected" {
   var editor = editor_of("^ab| x|")
   outcome = editor.apply(:cut_selected)

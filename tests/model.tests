@@ -74,7 +74,7 @@ fn lines_of(pasted: Str) -> List<Text> {
 }
 
 // Merges the first pair that collides, until none does.
-fn Model.settle(edit self, wanted: [Selection], primary: Size? = none) {
+pub fn Model.settle(edit self, wanted: [Selection], primary: Size? = none) {
   var all = wanted.sorted_by(each => (low(each), high(each))), at = 0
   while at + 1 < all.size {
     (a, b) = (all[at], all[at + 1])
@@ -194,7 +194,7 @@ fn class_of(character: Str) -> Class {
   first = character.char_list()[0]
   if character is "\n" | "\r\n" { return :newline }
   if first is ' ' | '\t' | '\r' { return :blank }
-  if first is 'a'..='z' | '_' | '日' { :word } else { :other }
+  if first is 'a'..='z' | '0'..='9' | '_' | '日' | '\u{1100}' { :word } else { :other }
 }
 
 // Returns how many bytes at the front of `characters` are of the class.

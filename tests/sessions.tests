@@ -1,6 +1,6 @@
 // Runs generated editing sessions, and compares the package with the model after each command.
 
-import carets { Command, Editor, Motion, Outcome, Point, Region }
+import carets { Command, Editor, Motion, Outcome, Point, Region, Selection }
 import random
 import unicode
 import ./model { Model }
@@ -9,10 +9,18 @@ import ./model { Model }
 const plain: List<Text> = ["a", "a", "b", "ab", "_", " ", "+", "\t", "\n", "\n", "\n"]
 const awkward: List<Text> = ["\r\n", "\r", "日", "\u{301}", "\u{feff}", "\u{200d}", "🇫", "👩"]
 
+// A digit, a sign that joins the character after it, and a Hangul letter that joins itself.
+const rare: List<Text> = ["7", "\u{600}", "\u{1100}"]
+
 fn text_of(edit rng: random.Rng, pieces: Size) -> Text {
   var text = ""
   for _ in 0..pieces {
-    from = if rng.below(4) == 0 { awkward[..] } else { plain[..] }
+    from = match rng.below(16) {
+      0..=3 => awkward[..]
+      4 => rare[..]
+      else => plain[..]
+    }
+
     text.add(from[rng.below(from.size)])
   }
 
@@ -53,6 +61,15 @@ fn command_of(edit rng: random.Rng, carets: Size) -> Command {
   }
 }
 
+fn boundaries_of(text: Str) -> List<Size> {
+  var boundaries: List<Size> = [0]
+  for character in unicode.graphemes(text) {
+    boundaries.push(boundaries[boundaries.size - 1] + character.size)
+  }
+
+  boundaries
+}
+
 // These are the harms, stated with no help from the model.
 fn check_rules(before: Str, outcome: Outcome, editor: Editor) {
   var mirror = copy before, is_deleted = List.filled(before.size, false)
@@ -63,14 +80,20 @@ fn check_rules(before: Str, outcome: Outcome, editor: Editor) {
 
   expect mirror == editor.text
 
-  var boundaries = Set.of([0]), offset = 0
-  for character in unicode.graphemes(editor.text) {
-    offset += character.size
-    boundaries.add(offset)
-  }
-
+  boundaries = Set.of(boundaries_of(editor.text))
   expect outcome.selections == editor.selections()
   expect outcome.selections.all(each => boundaries.has(each.anchor) and boundaries.has(each.head))
+}
+
+fn apply_to_both(edit editor: Editor, edit model: Model, command: Command) {
+  before = copy editor.text
+  outcome = editor.apply(command)
+  check_rules(before, outcome, editor)
+  model.apply(command)
+  expected = Outcome { edits: model.edits, selections: model.selections, copied: model.copied }
+  expect outcome == expected
+  expect editor.text == model.text and editor.primary() == model.primary
+  expect editor.caret_points() == model.caret_points()
 }
 
 test "the editor agrees with the model" (seed: u64) {
@@ -80,15 +103,63 @@ test "the editor agrees with the model" (seed: u64) {
   var editor = Editor(text, tab_width), model = Model { text, tab_width }
   for _ in 0..30 {
     command = command_of(edit rng, editor.selections().size)
-    before = copy editor.text
-    outcome = editor.apply(command)
-    check_rules(before, outcome, editor)
-    model.apply(command)
-    expected = Outcome { edits: model.edits, selections: model.selections, copied: model.copied }
-    expect outcome == expected
-    expect editor.text == model.text and editor.primary() == model.primary
-    expect editor.caret_points() == model.caret_points()
+    apply_to_both(edit editor, edit model, command)
   }
+}
+
+test "it agrees from any selections that are set, with any preferred columns" (seed: u64) {
+  var rng = random.new(seed)
+  text = text_of(edit rng, rng.below(40))
+  boundaries = boundaries_of(text)
+  wanted = List.filled_by(1 + rng.below(8), _ => {
+    at = rng.below(boundaries.size)
+    other = (at + rng.below(2) * (rng.below(7) - 3)).clamp(0, boundaries.size - 1)
+    preferred_column = if rng.below(2) == 0 { some(rng.below(12) - 1) } else { none }
+    Selection { anchor: boundaries[other], head: boundaries[at], preferred_column }
+  })
+
+  primary = rng.below(wanted.size)
+  var editor = Editor(text), model = Model { text, tab_width: 4 }
+  editor.set_selections(wanted, primary)
+  model.settle(wanted, primary)
+  expect editor.selections() == model.selections and editor.primary() == model.primary
+  for motion in Motion.all {
+    for command in [Command.move(motion), :extend(motion), :delete(motion)] {
+      var trial = copy editor, trial_model = copy model
+      apply_to_both(edit trial, edit trial_model, command)
+    }
+  }
+}
+
+test "a selection can be set at every boundary, and nowhere else" (seed: u64) {
+  var rng = random.new(seed)
+  text = text_of(edit rng, rng.below(20))
+  boundaries = boundaries_of(text)
+  for head in 0..text.size + 2 {
+    var editor = Editor(text)
+    wanted = [Selection { anchor: boundaries[rng.below(boundaries.size)], head }]
+    if boundaries.has(head) {
+      editor.set_selections(wanted)
+      expect editor.selections() == wanted
+    } else {
+      expect editor.set_selections(wanted) fails :misplaced(head)
+    }
+  }
+}
+
+// Long near-matches are rare in the sessions above, so this text mostly repeats itself.
+test "it agrees on the next match in a text that repeats" (seed: u64) {
+  var rng = random.new(seed)
+  (first, second) = [("e", "\u{301}"), ("🇫", "🇷"), ("\r", "\n"), ("a", "b")][rng.below(4)]
+  text =
+    List.filled_by(24, _ => if rng.below(5) == 0 { copy first } else { first + second }).join("")
+  boundaries = boundaries_of(text)
+  start = rng.below(boundaries.size - 1)
+  end = min(start + 1 + rng.below(5), boundaries.size - 1)
+  wanted = [Selection { anchor: boundaries[start], head: boundaries[end] }]
+  var editor = Editor(text), model = Model { text, tab_width: 4, selections: wanted }
+  editor.set_selections(wanted)
+  for _ in 0..4 { apply_to_both(edit editor, edit model, :add_next_match) }
 }
 
 // Each insert is made at every caret, so long ones, or many of them, grow the text to megabytes.

@@ -1,4 +1,4 @@
-import carets { Edit, Editor, Selection }
+import carets { Edit, Editor, InvalidSelections, Selection }
 import ./pictures { after, editor_of, picture_of }
 
 test "a keystroke lands at every caret, and replaces what's selected" {
@@ -49,4 +49,9 @@ test "there has to be a primary selection" {
   var editor = Editor("a")
   expect editor.set_selections([]) fails :no_primary
   expect editor.set_selections([Selection.caret(0)], 1) fails :no_primary
+}
+
+test "a refusal says why" {
+  expect "{InvalidSelections.no_primary}" == "there's no selection at the primary index"
+  expect "{InvalidSelections.misplaced(3)}" == "offset 3 is inside a character or outside the text"
 }
