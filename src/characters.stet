@@ -150,7 +150,6 @@ pub fn round_up(text: Str, known: Size, at: Size) -> Size {
   if cuts_line_break(text, boundary) { misread_line_break() }
   while boundary < at {
     decreases text.size - boundary
-    invariant is_stop(text, boundary) and (boundary <= at or rounds_to(text, at, boundary))
 
     boundary = step(text, boundary, :forward)
   }

@@ -38,7 +38,6 @@ pub fn Ruler.column_of(edit self, offset: Size) -> Int {
   proved require @text.is_boundary(offset)
 
   if offset < @at { @rewind() }
-  prove @text.is_boundary(@at)
   for character in unicode.graphemes(@text[@at..offset]) {
     @column = add_columns(@column, @width_of(character))
   }
@@ -65,8 +64,6 @@ fn Ruler.advance_to(edit self, column: Int) {
 
   @ahead = none
   for character in unicode.graphemes(@text[@at..@line.end]) {
-    invariant @line.has(@at) and @text.is_boundary(@at) and @ahead is none
-    invariant 0 <= @column <= column
     invariant _rest.rest.bytes == @text.bytes[@at..@line.end]
 
     width = @width_of(character)

@@ -103,7 +103,6 @@ pub fn replace_selections(
 
   edits = all.filter(change => change.start < change.end or not change.text.is_empty())
   proof land_in_order(all, text.size)
-  prove growth_of(edits) == growth_of(all)
   text = splice(text, edits)
   carets = carets_after(text, all)
   prove every index, selection in selections.items {
@@ -196,7 +195,6 @@ proof fn land_in_order(edits: [Edit], size: Size) {
   if edits.last() is some(last) {
     others = edits[..edits.size - 1]
     land_in_order(others, last.start)
-    prove every index in 0..others.size { landing(edits, index) == landing(others, index) }
   }
 }
 

@@ -136,7 +136,6 @@ pub fn moved(
     moved_one(set.items[index], targets[index], motion, mode)
   })
 
-  prove items == unmerged(set.items, targets, motion, mode)
   prove if mode == :extend_carets {
     every at: Size { is_selected(items, at) == is_swept(set.items, targets, at) }
   }
@@ -222,7 +221,6 @@ fn scan(text: Str, selections: [Selection], motion: Motion) -> List<Selection> {
   is_backward = direction_of(motion) == :backward
   var targets = List.filled(selections.size, Selection.caret(0)), behind: Size? = none
   for done in 0..selections.size {
-    invariant targets.size == selections.size
     invariant every index in 0..selections.size {
       if (if is_backward { index >= selections.size - done } else { index < done }) {
         is_target(text, motion, selections[index], targets[index])
@@ -238,18 +236,6 @@ fn scan(text: Str, selections: [Selection], motion: Motion) -> List<Selection> {
     reached = behind else head
     is_passed = if is_backward { reached < head } else { reached > head }
     at = if is_passed and motion is not :left | :right { reached } else { step(text, head, motion) }
-    prove reaches(text, motion, head, at) by {
-      if is_passed and motion is not :left | :right {
-        passing(
-          text,
-          motion,
-          selections[if is_backward { index + 1 } else { index - 1 }].head,
-          head,
-          at,
-        )
-      }
-    }
-
     targets[index] = Selection.caret(at)
     behind = at
   }
@@ -286,7 +272,6 @@ fn vertical_targets(
   direction = direction_of(motion)
   var targets = List<Selection>(), aims = List<Aim>()
   while selections.get(targets.size) is some(first) {
-    invariant targets.size <= selections.size
     invariant every index in 0..targets.size {
       is_target(text, motion, selections[index], targets[index])
     }
@@ -299,11 +284,6 @@ fn vertical_targets(
     var ruler = Ruler(text, line, tab_width)
     aims.clear()
     while selections.get(targets.size) is some(selection) and line.has(selection.head) {
-      invariant targets.size <= selections.size
-      invariant every index in 0..targets.size {
-        is_target(text, motion, selections[index], targets[index])
-      }
-
       invariant every aim in aims {
         aim.index < targets.size and line.has(selections[aim.index].head)
       }
@@ -345,14 +325,6 @@ fn place(take ruler: Ruler, edit aims: [Aim], edit targets: [Selection]) {
     at = ruler.offset_at(aim.column)
     targets[aim.index] = Selection { ..targets[aim.index], anchor: at, head: at }
   }
-}
-
-// A motion that passes over a place could have started there, unless it only passes one character.
-proof fn passing(text: Str, motion: Motion, from: Size, over: Size, to: Size) {
-  require motion is not :left | :right | :up | :down
-  require reaches(text, motion, from, to), is_stop(text, over)
-  require if direction_of(motion) == :backward { to < over <= from } else { from <= over < to }
-  claim reaches(text, motion, over, to)
 }
 
 // A vertical motion can go from anywhere in a line to anywhere in its neighbor.

@@ -33,7 +33,6 @@ pub fn after(bytes: [u8], wanted: [u8], last: Size, stride: Size) -> Size? {
     return last + stride
   }
 
-  proof shifts(bytes, wanted, last + 1)
   last + 1 + try bytes[last + 1..].find_bytes(wanted)
 }
 
@@ -47,18 +46,12 @@ proof fn repeats(bytes: [u8], wanted: [u8], last: Int, stride: Int) {
 
   claim is_next(bytes, wanted, last, last + stride)
 
+  // The two occurrences and the new part make one stretch that repeats with the stride.
   prove every at in last..last + wanted.size + stride { bytes[at] == bytes[at - stride] } by {
     prove if at < last + wanted.size { bytes[at] == wanted[at - last] }
   }
 
   prove every at in last..=last + stride {
     appears_at(bytes, wanted, at) == appears_at(bytes, wanted, at - stride)
-  }
-}
-
-proof fn shifts(bytes: [u8], wanted: [u8], from: Int) {
-  require 0 <= from <= bytes.size
-  claim every at in from..=bytes.size {
-    appears_at(bytes, wanted, at) == appears_at(bytes[from..], wanted, at - from)
   }
 }

@@ -58,12 +58,11 @@ pub fn caret_points(text: Str, tab_width: TabWidth, set: SelectionSet) -> List<P
 
   var points = List<Point>(), number = 0, line = lines.around(text, 0)
   var ruler = Ruler(text, line, tab_width)
-  for index, selection in set.items {
+  for selection in set.items {
     invariant line.is_in(text)
       and ruler.line == line
       and ruler.text == text
       and 0 <= number <= line.start
-    invariant every later in index..set.items.size { line.start <= set.items[later].head }
 
     while not line.has(selection.head) {
       decreases text.size - line.start

@@ -29,7 +29,6 @@ fn skip(text: Str, from: Size, direction: Direction, kind: Kind) -> Size {
   var at = from
   while characters.beside(text, at, direction) is some(character) and kind_of(character) == kind {
     decreases (characters.edge_of(text, direction) - at).abs()
-    invariant is_stop(text, at) and stays_in_line(text, from, direction, at)
 
     at = direction.past(at, character)
   }
