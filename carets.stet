@@ -223,7 +223,7 @@ pub fn Editor.apply(edit self, command: Command) -> ignorable Outcome {
       @set.is_made_of(before + added.items, added.items[added.primary])
     }
     :add_next_match => matches.has_added_next(@text, old @set, @set)
-    :keep_primary => result.selections == [before[old @set.primary]]
+    :keep_primary => result.selections == [before[(old self).primary()]]
     :insert(_) | :paste(_) | :cut_selected | :delete(_) | :move(_) | :extend(_) => true
   }
 

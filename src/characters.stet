@@ -34,6 +34,7 @@ pub spec fn is_within_line(text: [u8], start: Int, end: Int) -> Bool {
   0 <= start <= end <= text.size and every at in start..end { text[at] != '\n' }
 }
 
+// Says that the bytes are either one line break, or some of one line.
 spec fn is_piece(text: [u8], start: Int, end: Int) -> Bool {
   start < end
     and is_stop(text, start)
@@ -103,7 +104,8 @@ fn cuts_line_break(text: Str, at: Size) -> Bool {
   0 < at < text.size and text[at - 1] == '\r' and text[at] == '\n'
 }
 
-// Unicode's rules say this, but the unicode package doesn't claim it, so its answers are checked.
+// Unicode's rules make each line break a character of its own, and the proofs rely on that. The
+// unicode package doesn't claim it, so its answers are checked.
 pub fn misread_line_break() -> never { panic("a line break is a character of its own") }
 
 const flag_letter_size = 4

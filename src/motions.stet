@@ -34,11 +34,11 @@ spec fn reaches(text: Str, motion: Motion, from: Size, to: Size) -> Bool {
 
   claim if result { is_stop(text, to) }
 
-  direction = direction_of(motion)
   is_stop(text, to) and match motion {
-    :left | :right =>
-      is_step(text, from, direction, to) and is_short_step(text, from, direction, to)
-    :word_left | :word_right => is_short_step(text, from, direction, to)
+    :left => is_step(text, from, :backward, to) and is_short_step(text, from, :backward, to)
+    :right => is_step(text, from, :forward, to) and is_short_step(text, from, :forward, to)
+    :word_left => is_short_step(text, from, :backward, to)
+    :word_right => is_short_step(text, from, :forward, to)
     :up if is_within_line(text, 0, from) => to == 0
     :up => lines.are_neighbors(text, to, from)
     :down if is_within_line(text, from, text.size) => to == text.size

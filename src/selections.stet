@@ -114,7 +114,7 @@ pub type SelectionSet { pub readonly items: List<Selection>, pub readonly primar
 
 // Says that the set is `wanted` after merging, and that its primary selection holds `newest`.
 pub spec fn SelectionSet.is_made_of(self, wanted: [Selection], newest: Selection) -> Bool {
-  is_merge_of(@items, wanted) and @items[@primary].contains(newest)
+  is_merge_of(@items, wanted) and holds([@items[@primary]], newest)
 }
 
 // Carets only merge with those at the same place.
