@@ -52,18 +52,48 @@ An offset counts bytes of UTF-8. A `Point { line, column }` is a place on a fixe
 A command takes time roughly in proportion to the text and the carets. On one machine, a keystroke took 30 ms at 200,000 carets in 6 MB of text, and 70 ms at one caret in 100 MB, since an edit rebuilds the text.
 
 ## What's proved
-These hold for every call that returns.
+These hold for every call that returns. The claims are on `Editor` and its methods in carets.stet.
+
+**Selections**
 - There's always at least one selection, and the selections are in order and never overlap, before an edit and after it.
-- Merging selects exactly the text that was selected before, and leaves the selections alone if they're in order and none collide.
+- Every selection is inside the text, and never cuts a code point in two. It's never between a CR and its LF either, which rests on the check below.
+- Merging selects exactly the text that was selected before, drops no caret and adds none, and doesn't join selections that only touch. One that collides with no other is left as it is.
+- If `set_selections` succeeds, it has set the selections that were given, merged, and the primary one holds the one that was named. If it fails, it changes nothing. Given a primary index that's in range, it accepts any offsets that are at an end of the text or between printable ASCII characters.
+
+**Edits**
 - A command's edits never overlap, so no character is deleted twice. Applying them to the old text gives the editor's new text.
-- Typing, pasting and cutting replace each selection once, and edit nothing else. Deleting inserts nothing, and the other commands don't change the text.
+- Typing, pasting and cutting replace each selection once, and edit nothing else. The other commands, apart from a delete, don't change the text.
+- A delete inserts nothing, and removes exactly what's selected and what each bare caret would move over by that motion.
 - With two or more carets, a paste with exactly one line for each is dealt out in order. Any other paste goes whole to each.
 - A copy or a cut returns exactly the text of each selection.
-- If `set_selections` fails, it changes nothing.
+
+**Which selections survive**
+- An edit leaves a caret at the end of what replaced each selection, or at the end of a character that formed around that place. It leaves no others, and the primary selection's caret stays the primary one.
+- A copy changes nothing, and `:keep_primary` keeps just the primary selection.
+- Moving or extending takes each caret where the motion goes, and then merges those that collide.
+- Adding carets, a region or a match never loses a selection, though it may merge into another.
+- `:add_above` and `:add_below` add a caret on the next line for each one that has such a line, and no others.
+- If `:add_next_match` adds a match, it has exactly the primary selection's text, and none of it was selected. From a bare caret, it only widens bare carets, each within its line.
+
+**Where a motion goes**
+- Left and right pass one character, as the unicode package counts them, unless the text ends there. Going left through a run of flags takes a shortcut that's only tested.
+- The start and end of a line or of the text are exact.
+- Up and down go to the next line, or from the first or last line to that end of the text. They keep a caret's preferred column, or set one, and other motions forget it.
+- A word motion gets somewhere unless the text ends there, and either stays in its line or passes just one line break.
+
+**Panics.** Every command ends, as do `set_selections` and `caret_points`. No call panics, except for running out of memory, or at the checks below.
+
+## What's checked at run time
+A failed check would panic. No input is known to fail one.
+- That the unicode package reads each line break as one character of its own. Unicode says so, but the package doesn't claim it, so its answers are checked on every call. test/large.stet tries every code point beside a line break.
+- That a line's width and the size of an edited text don't overflow, which would take a text far too large for memory.
 
 ## What's only tested
-- Where the carets go, by motions, preferred columns, tabs, rectangles and matches, and after an edit. Generated sessions in tests/ compare this with a plain model.
-- Which text a delete removes, and that a caret is never outside the text or inside a character, by the same sessions.
+Generated sessions in tests/ compare the first five with a plain model, or with the unicode package.
+- That a caret is never inside a character of several code points, such as a flag, and that `set_selections` accepts every boundary and nothing else.
+- Where in its line a word ends, and so how much of the line deleting a word removes.
+- Columns: where in its line a caret lands by moving up or down or by being added, what a click, a drag or a rectangle selects, and `caret_points`.
+- That next match finds a match if there is one, and that it's the next one.
+- Which way a merged selection faces, and which preferred column it keeps.
 - That pasting `clipboard_text()` gives each caret its own piece back, if no piece has a line break.
-- That no command panics. Offsets are checked at run time.
-- Large inputs, which test/large.stet runs.
+- The time that a command takes. test/large.stet runs large and awkward inputs, and fails if one is slow.
