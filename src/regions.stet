@@ -40,16 +40,24 @@ fn offset_at(text: Str, tab_width: TabWidth, point: Point) -> Size {
 fn rectangle(text: Str, tab_width: TabWidth, from: Point, to: Point) -> SelectionSet {
   claim are_in(result.items, text)
 
-  var rows = lines.between(text, min(from.line, to.line), max(from.line, to.line)).map(line => {
-    var ruler = Ruler(text, line, tab_width)
-    anchor = ruler.offset_at(from.column)
-    Selection { anchor, head: ruler.offset_at(to.column), preferred_column: to.column }
-  })
+  spanned = lines.between(text, min(from.line, to.line), max(from.line, to.line))
+  var rows = spanned.map(line => row_in(text, tab_width, line, from.column, to.column))
 
   // A caret on a short line would let Backspace delete text that's outside the rectangle.
   if rows.any(row => not row.is_empty()) { rows.retain(row => not row.is_empty()) }
   primary = if to.line < from.line { 0 } else { rows.size - 1 }
   SelectionSet(rows, primary)
+}
+
+// Selects the part of one line that's between two columns.
+fn row_in(text: Str, tab_width: TabWidth, line: lines.Line, from: Int, to: Int) -> Selection {
+  proved require line.is_in(text)
+
+  claim result.is_in(text) and line.has(result.anchor) and line.has(result.head)
+
+  var ruler = Ruler(text, line, tab_width)
+  anchor = ruler.offset_at(from)
+  Selection { anchor, head: ruler.offset_at(to), preferred_column: to }
 }
 
 // Returns where each selection's caret is, in one pass over the text.
