@@ -47,9 +47,7 @@ proof fn repeats(bytes: [u8], wanted: [u8], last: Int, stride: Int) {
   claim is_next(bytes, wanted, last, last + stride)
 
   // The two occurrences and the new part make one stretch that repeats with the stride.
-  prove every at in last..last + wanted.size + stride { bytes[at] == bytes[at - stride] } by {
-    prove if at < last + wanted.size { bytes[at] == wanted[at - last] }
-  }
+  prove every at in last..last + wanted.size + stride { bytes[at] == bytes[at - stride] }
 
   prove every at in last..=last + stride {
     appears_at(bytes, wanted, at) == appears_at(bytes, wanted, at - stride)

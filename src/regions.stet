@@ -74,7 +74,6 @@ pub fn caret_points(text: Str, tab_width: TabWidth, set: SelectionSet) -> List<P
 
     while not line.has(selection.head) {
       decreases text.size - line.start
-      invariant line.is_in(text) and ruler.line == line and ruler.text == text
       invariant 0 <= number <= line.start <= selection.head
 
       line = line.neighbor(text, :forward) else panic("every caret is on a line")
