@@ -191,10 +191,11 @@ fn Model.after(self, at: Size) -> List<Str> { unicode.graphemes(@text[at..]).lis
 type Class = word | blank | newline | other
 
 fn class_of(character: Str) -> Class {
-  first = character.char_list()[0]
+  all = character.char_list()
   if character is "\n" | "\r\n" { return :newline }
-  if first is ' ' | '\t' | '\r' { return :blank }
-  if first is 'a'..='z' | '0'..='9' | '_' | '日' | '\u{1100}' { :word } else { :other }
+  if all[0] is ' ' | '\t' | '\r' { return :blank }
+  is_word = all.any(c => c is 'a'..='z' | '0'..='9' | '_' | '日' | '\u{1100}' | '\u{102c}')
+  if is_word { :word } else { :other }
 }
 
 // Returns how many bytes at the front of `characters` are of the class.

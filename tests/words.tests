@@ -1,3 +1,5 @@
+import carets { Editor, Selection }
+import unicode
 import ./pictures { after }
 
 // Unicode makes some of Burmese's vowel signs and tone marks characters of their own. An Arabic
@@ -13,4 +15,30 @@ test "a word with vowel signs or joining signs is deleted whole" {
 test "a word with vowel signs or joining signs is replaced whole, at each match" {
   word = words[each(0..words.size)]
   expect after("|{word} {word}", [:add_next_match, :add_next_match, :insert("x")]) == "x| x|"
+}
+
+// Says what a word is made of, with no regard to how the code points are grouped or ordered.
+fn belongs_in_word(c: Char) -> Bool {
+  label = unicode.category(c).label
+  joins_a_neighbor = unicode.grapheme_count("a{c}1") < 3
+  c == '_' or label == "Nd" or label[0] is 'L' | 'M' or joins_a_neighbor
+}
+
+test "only letters, digits and what's written with them hold a word together" {
+  var misread = List<Text>()
+  for code in 0..=0x10_ffff {
+    c = Char.of(u32(code)) else continue
+    if unicode.category(c) is :unassigned | :private_use { continue }
+    var editor = Editor("a{c}1")
+    size = editor.text.size
+    is_passed = editor.apply(:move(:word_right)).selections[0].head == size
+    editor.apply(:move(:text_end))
+    is_passed_back = editor.apply(:move(:word_left)).selections[0].head == 0
+    is_selected = editor.apply(:add_next_match).selections == [Selection { anchor: 0, head: size }]
+    if [is_passed, is_passed_back, is_selected].has(not belongs_in_word(c)) {
+      misread.push(code.hex(4))
+    }
+  }
+
+  expect misread == []
 }
