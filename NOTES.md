@@ -22,7 +22,7 @@
 - A column inside a tab or a wide character goes to its nearer side, or to its left side from the middle.
 - Control characters, a lone CR and a byte order mark take no columns. A lone CR doesn't end a line.
 - A point outside the text stands for the nearest line, and the nearest place in it.
-- A word is a run of letters, digits and underscores. A word motion passes blanks, and then one word or one run of symbols. A line break is a step of its own.
+- A word is a run of letters, digits and underscores, with their accents, vowel signs and joining signs. Anything else ends it, even an apostrophe or a soft hyphen. A word motion passes blanks, and then one word or one run of symbols. A line break is a step of its own.
 - A match is exact, including its case, and may be part of a longer word. It never overlaps a selection or cuts a character in two. The search starts after the primary selection and wraps around, and if it finds nothing, nothing changes.
 - The primary selection is the farthest caret that was added above or below, the row where a drag ended, or the latest match.
 - Text is inserted as it's given, with no change to its tabs or line breaks. An empty paste deletes what's selected.

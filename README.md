@@ -91,7 +91,7 @@ A failed check would panic. No input is known to fail one.
 ## What's only tested
 Generated sessions in tests/ compare the first five with a plain model, or with the unicode package.
 - That a caret is never inside a character of several code points, such as a flag, and that `set_selections` accepts every boundary and nothing else.
-- Where in its line a word ends, and so how much of the line deleting a word removes.
+- Where in its line a word ends, and so how much of the line deleting a word removes. Every assigned code point is tried inside a word.
 - Columns: where in its line a caret lands by moving up or down or by being added, what a click, a drag or a rectangle selects, and `caret_points`.
 - That next match finds a match if there is one, and that it's the next one.
 - Which way a merged selection faces, and which preferred column it keeps.

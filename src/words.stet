@@ -1,4 +1,5 @@
-// Finds the edges of words. A word is a run of letters, digits and underscores, in any script.
+// Finds the edges of words. A word is a run of letters, digits and underscores, in any script, with
+// the marks and signs that are written with them.
 
 import unicode
 import ./characters { Direction, is_stop, is_within_line }
@@ -8,12 +9,21 @@ type Kind = word | symbol | blank | line_break
 
 fn kind_of(character: Str) -> Kind {
   if character.ends_with("\n") { return :line_break }
-  base = character.bytes.decode_char(0) else panic("a character isn't empty")
-  match base.0 {
-    c if c == '_' or unicode.is_letter(c) or unicode.is_digit(c) => :word
-    c if c.is_space() => :blank
-    else => :symbol
+  first = character.bytes.decode_char(0) else panic("a character isn't empty")
+  if first.0.is_space() { return :blank }
+  for c in character.chars {
+    if c == '_' or unicode.is_letter(c) or unicode.is_digit(c) { return :word }
+    match unicode.category(c) {
+      // Some vowel signs, as in Burmese, are characters of their own.
+      :spacing_mark => return :word
+
+      // Some signs, such as Arabic's number sign, come before the letter or digit that they join.
+      :format => continue
+      else => break
+    }
   }
+
+  :symbol
 }
 
 // Moves past all of the neighboring characters that are of one kind.
