@@ -3,7 +3,11 @@
 ## Open questions about the spec
 - **Does a paste's final line break start another line?** Here it doesn't, so "a\nb\n" is two lines, and is dealt out to two carets but goes whole to three. With a single caret nothing is dealt out, so a pasted line keeps its line break.
 - **Do selections collide when they only touch?** Two that hold text don't, so that both halves of "abab" can be selected as matches. A caret that touches a selection does.
-- **Does a rectangle put a caret on a line that's too short to reach it?** Here it doesn't, since Backspace would then delete something outside the rectangle. But if there's no text anywhere in the rectangle, every line gets a caret.
+- **Does a rectangle put a caret on a line that's too short to reach it?** Here it doesn't, since Backspace would then delete something outside the rectangle. But if it selects nothing on any line, as in a straight drag down, every line gets a caret, and Backspace then joins an empty line to the one above.
+- **Should a rectangle select a tab or a wide character that it only partly covers?** Here both of its edges go to the nearer side, and a line where they meet is left out like a short one. So columns 0 to 2 of three lines skip a middle line that starts with a tab, and typing misses it. The alternative is to select that whole character, or to put a caret beside it.
+- **Should cutting and pasting back restore pieces that hold line breaks?** Here it doesn't, since the clipboard is plain text. Cutting "a\n" and "b\n" pastes both at each caret. Cutting "a" and "b\n" gives two lines, which are dealt out, so that line break is lost. The alternative is a command that pastes `copied` piece by piece.
+- **Which side of an invisible character does a column mean?** Here it's the far side. So a drag from column 0, or from left of it, leaves out a line's leading escape or right-to-left mark. The alternative is the near side, at least for a negative column.
+- **Is a leading byte order mark part of the text?** Here it is. A new editor's caret and `:line_start` are before it, so typing there pushes it into the line. The alternative is to keep carets after it. For now, a caller should strip it first.
 
 ## Rules that must always hold
 1. My selections are in order and never overlap. Those that collide merge before any edit, and merging neither drops nor adds selected text.

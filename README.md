@@ -42,14 +42,14 @@ A motion is `:left`, `:right`, `:up`, `:down`, `:word_left`, `:word_right`, `:li
 Every command returns an `Outcome`:
 - `edits` are in order, and all of their offsets are in the text as it was before the command. If you keep your own copy of the text, apply them from the last to the first.
 - `selections` are in order, in the new text. Each has an `anchor`, and a `head` where its caret is.
-- `copied` has each selection's text, after a copy or a cut. `clipboard_text()` joins those with line breaks, or returns none if no text was copied.
+- `copied` has each selection's text, after a copy or a cut. `clipboard_text()` joins those with line breaks, or returns none if no text was copied. Pasting that won't give each caret its own piece back if a piece holds a line break.
 
 An Editor also has `text`, `selections()`, `primary()`, and `caret_points()` for drawing. `set_selections(selections, primary)` sets them by offset, and fails if one is outside the text or inside a character. An Editor is an ordinary value, so for undo you can keep a copy.
 
 ## Offsets and columns
 An offset counts bytes of UTF-8. A `Point { line, column }` is a place on a fixed-width screen, counted from 0. A tab runs to the next tab stop, and a wide character takes two columns. Lines end with LF or CR LF, and aren't wrapped. A character is what a person sees as one, such as a letter with its accents, or a flag.
 
-A command takes time roughly in proportion to the text and the carets. On one machine, a keystroke took 30 ms at 200,000 carets in 6 MB of text, and 70 ms at one caret in 100 MB, since an edit rebuilds the text.
+A command takes time roughly in proportion to the text and the carets. On one machine, a keystroke took 30 ms at 200,000 carets in 6 MB of text, and 70 ms at one caret in 100 MB, since an edit rebuilds the text. What's inserted counts once for each caret, and has no limit: 100 KB pasted whole at 5,000 carets made 500 MB of text, and took 1.4 GB of memory.
 
 ## What's proved
 These hold for every call that returns. The claims are on `Editor` and its methods in carets.stet.
@@ -70,7 +70,7 @@ These hold for every call that returns. The claims are on `Editor` and its metho
 **Which selections survive**
 - An edit leaves a caret at the end of what replaced each selection, or at the end of a character that formed around that place. It leaves no others, and the primary selection's caret stays the primary one.
 - A copy changes nothing, and `:keep_primary` keeps just the primary selection.
-- Moving or extending takes each caret where the motion goes, and then merges those that collide.
+- Moving or extending takes each caret where the motion goes, and then merges those that collide. Moving left or right takes a selection to its own start or end instead.
 - Adding carets, a region or a match never loses a selection, though it may merge into another.
 - `:add_above` and `:add_below` add a caret on the next line for each one that has such a line, and no others.
 - If `:add_next_match` adds a match, it has exactly the primary selection's text, and none of it was selected. From a bare caret, it only widens bare carets, each within its line.
@@ -81,7 +81,7 @@ These hold for every call that returns. The claims are on `Editor` and its metho
 - Up and down go to the next line, or from the first or last line to that end of the text. They keep a caret's preferred column, or set one, and other motions forget it.
 - A word motion gets somewhere unless the text ends there, and either stays in its line or passes just one line break.
 
-**Panics.** Every command ends, as do `set_selections` and `caret_points`. No call panics, except for running out of memory, or at the checks below.
+**Panics.** Every command ends, as do `set_selections` and `caret_points`. No call panics, except for running out of memory, or at the checks below. But your own code panics if it passes a negative offset, or a tab width that isn't from 1 to 10,000, so test one from outside with `Size.of` or `TabWidth.of`.
 
 ## What's checked at run time
 A failed check would panic. No input is known to fail one.

@@ -15,8 +15,8 @@ pub type Region =
   // All of the text between two points.
   | range(Point, Point)
 
-  // A selection on each line that has text between the two columns. If none has, a caret on every
-  // line.
+  // A selection on each line that has text between the two columns, once a column inside a tab or a
+  // wide character has gone to its nearer side. If none has, a caret on every line.
   | rectangle(Point, Point)
 
 pub fn selections_in(text: Str, tab_width: TabWidth, region: Region) -> SelectionSet {
