@@ -1,11 +1,7 @@
 # Notes
 
 ## Open questions about the spec
-- **Does a paste's final line break start another line?** Here it doesn't, so "a\nb\n" is two lines, and is dealt out to two carets but goes whole to three. With a single caret nothing is dealt out, so a pasted line keeps its line break.
-- **Do selections collide when they only touch?** Two that hold text don't, so that both halves of "abab" can be selected as matches. A caret that touches a selection does.
-- **Does a rectangle put a caret on a line that's too short to reach it?** Here it doesn't, since Backspace would then delete something outside the rectangle. But if it selects nothing on any line, as in a straight drag down, every line gets a caret, and Backspace then joins an empty line to the one above.
 - **Should a rectangle select a tab or a wide character that it only partly covers?** Here both of its edges go to the nearer side, and a line where they meet is left out like a short one. So columns 0 to 2 of three lines skip a middle line that starts with a tab, and typing misses it. The alternative is to select that whole character, or to put a caret beside it.
-- **Should cutting and pasting back restore pieces that hold line breaks?** Here it doesn't, since the clipboard is plain text. Cutting "a\n" and "b\n" pastes both at each caret. Cutting "a" and "b\n" gives two lines, which are dealt out, so that line break is lost. The alternative is a command that pastes `copied` piece by piece.
 - **Which side of an invisible character does a column mean?** Here it's the far side. So a drag from column 0, or from left of it, leaves out a line's leading escape or right-to-left mark. The alternative is the near side, at least for a negative column.
 - **Is a leading byte order mark part of the text?** Here it is. A new editor's caret and `:line_start` are before it, so typing there pushes it into the line. The alternative is to keep carets after it. For now, a caller should strip it first.
 
@@ -17,19 +13,24 @@
 5. A paste with exactly one line per caret is dealt out in order. Any other paste goes whole to each.
 6. A caret that passes through short lines or tabs comes back to its column.
 7. A caret is never outside the text, inside a character, or between a CR and its LF.
+8. Copying, and then pasting the copied pieces straight back, leaves the text exactly as it was.
 
 ## Other rules
+- Selections that hold text don't collide by touching, so both halves of "abab" can be selected as matches. A caret that touches a selection does.
 - A selection absorbs one that's inside it. Two that partly overlap face the way that the earlier one did. Of carets that land on one place, the first keeps its preferred column.
 - Left and right take a selection to its own start or end. Other motions start from its caret.
 - Up from the first line goes to the start of the text, and down from the last line to its end. No caret is added beyond those lines.
 - Moving up or down keeps the preferred column, and a rectangle sets it to the column where the drag ended. Typing, deleting and other motions forget it.
 - A column inside a tab or a wide character goes to its nearer side, or to its left side from the middle.
 - Control characters, a lone CR and a byte order mark take no columns. A lone CR doesn't end a line.
+- A rectangle leaves out a line that's too short to reach it. But if it selects nothing on any line, as in a straight drag down, every line gets a caret.
 - A point outside the text stands for the nearest line, and the nearest place in it.
 - A word is a run of letters, digits and underscores, with their accents, vowel signs and joining signs. Anything else ends it, even an apostrophe or a soft hyphen. A word motion passes blanks, and then one word or one run of symbols. A line break is a step of its own.
 - A match is exact, including its case, and may be part of a longer word. It never overlaps a selection or cuts a character in two. The search starts after the primary selection and wraps around, and if it finds nothing, nothing changes.
 - The primary selection is the farthest caret that was added above or below, the row where a drag ended, or the latest match.
 - Text is inserted as it's given, with no change to its tabs or line breaks. An empty paste deletes what's selected.
+- A paste's final line break doesn't start another line, so "a\nb\n" is dealt out to two carets but goes whole to three. With a single caret nothing is dealt out, so a pasted line keeps its line break.
+- Pasted pieces replace the selections in order, exactly as given, if there's one for each. Any other number of them is an ordinary paste of their clipboard text, or an empty paste if they have none.
 - A caret with nothing selected copies an empty text, and cuts nothing.
 - If an edit joins characters around a caret, the caret goes to the end of the joined character.
 - A tab is 4 columns wide unless the caller sets it, from 1 to 10,000.
