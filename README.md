@@ -29,6 +29,7 @@ demo/main.stet shows more, with the text after each step: `stet build demo/main.
 |-|-|
 | `:insert(text)` | Types at every caret, in place of what's selected. |
 | `:paste(text)` | Deals the lines out in order if there's exactly one for each caret. Otherwise each gets the whole text. |
+| `:paste_pieces(pieces)` | Gives each selection its own piece, line breaks and all, if there's exactly one for each. Otherwise it pastes the pieces' clipboard text, or nothing if they have none. |
 | `:copy_selected`, `:cut_selected` | Returns each selection's text. A cut also deletes it. |
 | `:delete(motion)` | Deletes what each selection holds, and what each caret would move over. Backspace is `:delete(:left)`. |
 | `:move(motion)`, `:extend(motion)` | Moves every caret, or extends every selection as Shift does. |
@@ -42,9 +43,27 @@ A motion is `:left`, `:right`, `:up`, `:down`, `:word_left`, `:word_right`, `:li
 Every command returns an `Outcome`:
 - `edits` are in order, and all of their offsets are in the text as it was before the command. If you keep your own copy of the text, apply them from the last to the first.
 - `selections` are in order, in the new text. Each has an `anchor`, and a `head` where its caret is.
-- `copied` has each selection's text, after a copy or a cut. `clipboard_text()` joins those with line breaks, or returns none if no text was copied. Pasting that won't give each caret its own piece back if a piece holds a line break.
+- `copied` has each selection's text, after a copy or a cut. `clipboard_text()` joins those with line breaks, or returns none if no text was copied.
 
 An Editor also has `text`, `selections()`, `primary()`, and `caret_points()` for drawing. `set_selections(selections, primary)` sets them by offset, and fails if one is outside the text or inside a character. An Editor is an ordinary value, so for undo you can keep a copy.
+
+## Choosing a paste
+The system's clipboard holds plain text, which can't tell a piece's own line breaks from those between pieces. So keep the outcome of the last copy or cut, and paste its pieces for as long as the clipboard still holds its text.
+
+```stet
+import local/carets { Command, Outcome }
+
+// `last_copy` is the latest outcome whose `clipboard_text()` you put on the clipboard.
+fn paste_command(clipboard: Str, last_copy: Outcome?) -> Command {
+  if last_copy is some(outcome) and outcome.clipboard_text() == clipboard {
+    :paste_pieces(outcome.copied)
+  } else {
+    :paste(clipboard)  // Another program has copied something since.
+  }
+}
+```
+
+A cut can leave fewer carets than pieces, since selections that touch leave just one. Pasting those pieces back is then an ordinary paste, with a line break between them.
 
 ## Offsets and columns
 An offset counts bytes of UTF-8. A `Point { line, column }` is a place on a fixed-width screen, counted from 0. A tab runs to the next tab stop, and a wide character takes two columns. Lines end with LF or CR LF, and aren't wrapped. A character is what a person sees as one, such as a letter with its accents, or a flag.
@@ -65,7 +84,8 @@ These hold for every call that returns. The claims are on `Editor` and its metho
 - Typing, pasting and cutting replace each selection once, and edit nothing else. The other commands, apart from a delete, don't change the text.
 - A delete inserts nothing, and removes exactly what's selected and what each bare caret would move over by that motion.
 - With two or more carets, a paste with exactly one line for each is dealt out in order. Any other paste goes whole to each.
-- A copy or a cut returns exactly the text of each selection.
+- Pasted pieces replace their selections exactly, if there's one for each. Any other number is pasted as their clipboard text is. How that text is put together is only tested.
+- A copy or a cut returns exactly the text of each selection. Pasting a copy's pieces straight back leaves the text as it was.
 
 **Which selections survive**
 - An edit leaves a caret at the end of what replaced each selection, or at the end of a character that formed around that place. It leaves no others, and the primary selection's caret stays the primary one.

@@ -27,6 +27,11 @@ pub type Command =
   // whole text at each. A final line break doesn't start another line.
   | paste(Text)
 
+  // Pastes an outcome's `copied`. With exactly one piece for each selection, each piece replaces
+  // its selection, whatever line breaks it holds. Otherwise it's a `paste` of their clipboard text,
+  // or of "" if they have none.
+  | paste_pieces(List<Text>)
+
   // These fill the outcome's `copied`. A cut then deletes what's selected.
   | copy_selected
   | cut_selected
@@ -74,7 +79,7 @@ pub data Outcome {
 pub fn Outcome.clipboard_text(self) -> Text? {
   claim never panics
 
-  if @copied.all(piece => piece.is_empty()) { none } else { clipboard.join(@copied) }
+  clipboard.text_of(@copied)
 }
 
 // Why `set_selections` refused. An offset is misplaced if it's past the end of the text, inside a
@@ -157,15 +162,10 @@ pub fn Editor.apply(edit self, command: Command) -> ignorable Outcome {
   // Each selection gets what was typed or dealt to it, and nothing else is edited.
   claim match command {
     :insert(typed) => edits.replace_each(result.edits, before, before.map(_ => typed.bytes))
-    :paste(pasted) => {
-      lines = pasted.bytes.line_list()
-      is_dealt = before.size > 1 and lines.size == before.size
-      edits.replace_each(
-        result.edits,
-        before,
-        if is_dealt { lines } else { before.map(_ => pasted.bytes) },
-      )
-    }
+    :paste(pasted) => is_paste_of(result.edits, before, pasted)
+    :paste_pieces(pieces) if pieces.size == before.size =>
+      edits.replace_each(result.edits, before, pieces.map(piece => piece.bytes))
+    :paste_pieces(pieces) => is_paste_of(result.edits, before, clipboard.text_of(pieces) else "")
     :cut_selected => edits.replace_each(result.edits, before, before.map(_ => "".bytes))
     :delete(_) => result.edits.all(change => change.text.is_empty())
     else => result.edits.is_empty()
@@ -180,17 +180,21 @@ pub fn Editor.apply(edit self, command: Command) -> ignorable Outcome {
   }
 
   claim if command is :copy_selected | :cut_selected {
-    result.copied.size == before.size and every index, selection in before {
-      some(result.copied[index].bytes)
-        == (old @text).bytes.slice(selection.start(), selection.end())
-    }
+    are_copies(result.copied, before, old @text)
   } else {
     result.copied.is_empty()
   }
 
+  // Pasting a copy's pieces straight back leaves the text as it was.
+  claim if command is :paste_pieces(pieces) and are_copies(pieces, before, old @text) {
+    @text == old @text
+  } by {
+    edits.rewriting_changes_nothing((old @text).bytes, result.edits)
+  }
+
   // An edit leaves a caret where each selection was. A delete first selects what it will remove.
   claim match command {
-    :insert(_) | :paste(_) | :cut_selected =>
+    :insert(_) | :paste(_) | :paste_pieces(_) | :cut_selected =>
       edits.leave_carets(@text, result.edits, old @set, @set)
     :delete(motion) => {
       swept = motions.moved(old @text, @tab_width, old @set, motion, :extend_carets)
@@ -224,13 +228,15 @@ pub fn Editor.apply(edit self, command: Command) -> ignorable Outcome {
     }
     :add_next_match => matches.has_added_next(@text, old @set, @set)
     :keep_primary => result.selections == [before[(old self).primary()]]
-    :insert(_) | :paste(_) | :cut_selected | :delete(_) | :move(_) | :extend(_) => true
+    :insert(_) | :paste(_) | :paste_pieces(_) | :cut_selected | :delete(_) => true
+    :move(_) | :extend(_) => true
   }
 
   var changes = List<Edit>(), copied = List<Text>()
   match command {
     :insert(typed) => changes = @insert(typed)
     :paste(pasted) => changes = @paste(pasted)
+    :paste_pieces(pieces) => changes = @paste_pieces(pieces)
     :copy_selected => copied = @selected_texts()
     :cut_selected => {
       copied = @selected_texts()
@@ -253,6 +259,20 @@ pub fn Editor.apply(edit self, command: Command) -> ignorable Outcome {
   Outcome { edits: changes, selections: @set.items, copied }
 }
 
+// Says that each selection got its own line of the paste, or else the whole of it.
+spec fn is_paste_of(changes: [Edit], replaced: [Selection], pasted: [u8]) -> Bool {
+  lines = pasted.line_list()
+  is_dealt = replaced.size > 1 and lines.size == replaced.size
+  edits.replace_each(changes, replaced, if is_dealt { lines } else { replaced.map(_ => pasted) })
+}
+
+// Says that each piece is the text of its selection.
+spec fn are_copies(pieces: [Text], selected: [Selection], text: [u8]) -> Bool {
+  pieces.size == selected.size and every index, selection in selected {
+    some(pieces[index].bytes) == text.slice(selection.start(), selection.end())
+  }
+}
+
 fn Editor.selected_texts(self) -> List<Text> {
   @set.items.map(selection => copy @text[selection.start()..selection.end()])
 }
@@ -263,6 +283,11 @@ fn Editor.insert(edit self, typed: Str) -> List<Edit> {
 
 fn Editor.paste(edit self, pasted: Str) -> List<Edit> {
   edits.replace_selections(edit @text, edit @set, clipboard.deal(pasted, @set.items.size))
+}
+
+fn Editor.paste_pieces(edit self, pieces: [Text]) -> List<Edit> {
+  if pieces.size != @set.items.size { return @paste(clipboard.text_of(pieces) else "") }
+  edits.replace_selections(edit @text, edit @set, pieces.map(piece => piece[..]))
 }
 
 // What the carets reach is selected first, so that where they reach the same text, they've merged

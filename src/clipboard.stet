@@ -24,8 +24,9 @@ proof fn lines_are_utf8(bytes: [u8]) {
   if feed < bytes.size { lines_are_utf8(bytes[feed + 1..]) }
 }
 
-// Puts each piece on a line of its own.
-pub fn join(pieces: [Text]) -> Text {
+// Puts each piece on a line of its own, or returns none if no piece has any text.
+pub fn text_of(pieces: [Text]) -> Text? {
+  if pieces.all(piece => piece.is_empty()) { return none }
   if pieces is [only] { return only }
   var joined = ""
   for index, piece in pieces {

@@ -25,6 +25,17 @@ pub spec fn applied(text: [u8], edits: [Edit]) -> [u8]? {
   applied(text[..last.start] + last.text.bytes + text[last.end..], edits[..edits.size - 1])
 }
 
+// Edits that only put back what they remove leave the text as it was.
+pub proof fn rewriting_changes_nothing(text: [u8], edits: [Edit]) {
+  require every change in edits {
+    text.slice(change.start, change.end) == some(change.text.bytes)
+  }
+
+  claim applied(text, edits) is some(bytes) and bytes == text
+
+  if edits.size > 0 { rewriting_changes_nothing(text, edits[..edits.size - 1]) }
+}
+
 // Says whether the edits remove the byte at offset `at`.
 pub spec fn removes(edits: [Edit], at: Int) -> Bool {
   any change in edits { change.start <= at < change.end }

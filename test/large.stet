@@ -38,6 +38,12 @@ fn many_lines() {
   corners = (Point { line: 0, column: 8 }, Point { line: count - 1, column: 13 })
   _ = timed(edit editor, "rectangle", :select(:rectangle(corners.0, corners.1)))
   _ = timed(edit editor, "next match", :add_next_match)
+
+  var repasted = copy editor
+  pieces = repasted.apply(:copy_selected).copied
+  _ = timed(edit repasted, "paste pieces", :paste_pieces(pieces))
+  check("pasting pieces", repasted.text == editor.text)
+
   cut = timed(edit editor, "cut", :cut_selected).clipboard_text() else ""
   check("cutting", cut + "\n" == "naïve\n".repeat(count))
 

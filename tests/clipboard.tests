@@ -56,3 +56,40 @@ test "pasting what was cut puts each piece back" {
   editor.apply(:paste(text))
   expect picture_of(editor) == "{first}|-mid|-{last}|"
 }
+
+fn cut_and_pasted(picture: Str) -> Text {
+  var editor = editor_of(picture)
+  copied = editor.apply(:cut_selected).copied
+  editor.apply(:paste_pieces(copied))
+  picture_of(editor)
+}
+
+test "pasting the pieces that were cut puts each back, with its line breaks" {
+  expect cut_and_pasted("x^a| y^b\n|c") == "xa| yb\n|c"
+  expect cut_and_pasted("^a\n|-\n^b\n|-") == "a\n|-\nb\n|-"
+
+  first = each("", "a", "\n", "a\r\n", "a\r", "a\nb")
+  last = each("", "\n\n", "b\r\n", "\u{feff}b")
+  expect cut_and_pasted("^{first}|-«{last}»") == "{first}|-{last}|"
+}
+
+test "pieces are edits like any other paste's, and an empty one deletes its selection" {
+  var editor = editor_of("^a|-|-|")
+  expect editor.apply(:paste_pieces(["", "", "b\n"])).edits
+    == [Edit { start: 0, end: 1, text: "" }, Edit { start: 3, end: 3, text: "b\n" }]
+  expect picture_of(editor) == "|-|-b\n|" and editor.primary() == 2
+}
+
+test "any other number of pieces is a paste of their clipboard text" {
+  expect after("|1\n|2\n|3", [:paste_pieces(["a", "b"])]) == "a\nb|1\na\nb|2\na\nb|3"
+  expect after("|1\n|2\n|3", [:paste_pieces(["a\nb", "c"])]) == "a|1\nb|2\nc|3"
+  expect after("|1", [:paste_pieces(["a", ""])]) == "a\n\n|1"
+}
+
+test "pieces with no clipboard text are an empty paste" {
+  expect after("^a|-|", [:paste_pieces(List.filled(each(0, 1, 3), ""))]) == "|-|"
+}
+
+test "selections that touch leave one caret when they're cut, which gets a line for each" {
+  expect cut_and_pasted("^a|^b|") == "a\nb|"
+}

@@ -25,10 +25,9 @@ pub fn Model.apply(edit self, command: Command) {
 
   match command {
     :insert(typed) => @replace([typed])
-    :paste(pasted) => {
-      lines = lines_of(pasted)
-      @replace(if lines.size == @selections.size and lines.size > 1 { lines } else { [pasted] })
-    }
+    :paste(pasted) => @paste(pasted)
+    :paste_pieces(pieces) if pieces.size == @selections.size => @replace(pieces)
+    :paste_pieces(pieces) => @paste(clipboard_of(pieces))
     :copy_selected => {}
     :cut_selected => @replace([""])
     :delete(motion) => {
@@ -71,6 +70,19 @@ fn lines_of(pasted: Str) -> List<Text> {
   var lines = pasted.replace("\r\n", "\n").split('\n').map(line => copy line)
   if lines.last() == "" { lines.pop() }
   lines
+}
+
+// Several pieces each get a line break, but the last keeps it only if its line is empty.
+fn clipboard_of(pieces: [Text]) -> Text {
+  if pieces.size == 1 or pieces.join("") == "" { return pieces.join("") }
+  lines = pieces.map(piece => piece + if piece.ends_with("\r") { "\r\n" } else { "\n" })
+  last = pieces.size - 1
+  if pieces[last] == "" { lines.join("") } else { lines[..last].join("") + pieces[last] }
+}
+
+fn Model.paste(edit self, pasted: Str) {
+  lines = lines_of(pasted)
+  @replace(if lines.size == @selections.size and lines.size > 1 { lines } else { [pasted] })
 }
 
 // Merges the first pair that collides, until none does.

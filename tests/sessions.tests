@@ -44,7 +44,7 @@ fn region_of(edit rng: random.Rng) -> Region {
 // Commands that add carets are favored, and so are short motions, or few carets would survive.
 fn command_of(edit rng: random.Rng, carets: Size) -> Command {
   motion = Motion.all[rng.below(if rng.below(3) == 0 { Motion.all.size } else { 4 })]
-  match rng.below(24) {
+  match rng.below(26) {
     0 | 1 => :insert(text_of(edit rng, rng.below(3)))
     2 => :paste(text_of(edit rng, rng.below(5)))
     3 => :paste(List.filled_by(carets, _ => text_of(edit rng, rng.below(2))).join("\n"))
@@ -58,6 +58,8 @@ fn command_of(edit rng: random.Rng, carets: Size) -> Command {
     16 => :select(region_of(edit rng))
     17..=19 => :add(region_of(edit rng))
     20..=22 => :add_next_match
+    23 => :paste_pieces(List.filled_by(carets, _ => text_of(edit rng, rng.below(3))))
+    24 => :paste_pieces(List.filled_by(rng.below(4), _ => text_of(edit rng, rng.below(3))))
     else => :keep_primary
   }
 }
@@ -84,6 +86,11 @@ fn check_rules(before: Str, outcome: Outcome, editor: Editor) {
   boundaries = Set.of(boundaries_of(editor.text))
   expect outcome.selections == editor.selections()
   expect outcome.selections.all(each => boundaries.has(each.anchor) and boundaries.has(each.head))
+
+  var repasted = copy editor
+  copied = repasted.apply(:copy_selected).copied
+  repasted.apply(:paste_pieces(copied))
+  expect repasted.text == editor.text
 }
 
 fn apply_to_both(edit editor: Editor, edit model: Model, command: Command) {
@@ -168,7 +175,11 @@ type Keystroke = Command where inserted_size(it) <= 32
 type Session = List<Keystroke> where it.size <= 16
 
 fn inserted_size(command: Command) -> Size {
-  if command is :insert(text) | :paste(text) { text.size } else { 0 }
+  match command {
+    :insert(text) | :paste(text) => text.size
+    :paste_pieces(pieces) => pieces.join("\n").size
+    else => 0
+  }
 }
 
 test "any commands on any text keep the rules" (text: Text, commands: Session) {
