@@ -100,6 +100,9 @@ pub type Editor { pub readonly text: Text, pub readonly tab_width: TabWidth, set
   // Every command slices the text by these.
   claim selections.are_in(@set.items, @text)
 
+  // No caret or anchor is before a byte order mark that starts the text.
+  claim every selection in @set.items { characters.mark_size(@text) <= selection.start() }
+
 // Starts with one caret, at the start of the text.
 pub fn Editor.new(take text: Text, tab_width: TabWidth = 4) -> Editor {
   claim never panics
@@ -156,6 +159,10 @@ pub fn Editor.apply(edit self, command: Command) -> ignorable Outcome {
   // Nothing is deleted twice, and the edits account for every change to the text.
   claim edits.are_in_order(result.edits)
   claim edits.applied((old @text).bytes, result.edits) is some(bytes) and bytes == @text.bytes
+
+  // A byte order mark that starts the text is never deleted or moved.
+  claim every change in result.edits { characters.mark_size(old @text) <= change.start }
+  claim characters.mark_size(old @text) <= characters.mark_size(@text)
 
   spec before = (old self).selections()
 

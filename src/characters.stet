@@ -9,6 +9,11 @@ import unicode
 
 pub type Direction = backward | forward
 
+// The size of the byte order mark that starts the text, or 0 if none does.
+pub spec fn mark_size(text: [u8]) -> Size {
+  if text.size >= 3 and text[0] == 0xef and text[1] == 0xbb and text[2] == 0xbf { 3 } else { 0 }
+}
+
 // What the proofs know of a boundary: it's in the text, and cuts neither a code point nor a CR LF.
 pub spec fn is_stop(text: [u8], at: Int) -> Bool {
   opaque

@@ -10,10 +10,26 @@ data Stop { offset: Size, line: Int, column: Int, next: Text }
 pub data Model {
   text: Text,
   tab_width: Int,
-  selections: List<Selection> = [Selection { anchor: 0, head: 0 }],
+  selections: List<Selection> = [],
   primary: Size = 0,
   edits: List<Edit> = [],
   copied: List<Text> = [],
+}
+
+pub fn Model.new(text: Str, tab_width: Int = 4) -> Model {
+  var model = Model { text, tab_width }
+  model.set_selections([caret(0)], 0)
+  model
+}
+
+pub fn Model.set_selections(edit self, wanted: [Selection], primary: Size) {
+  var placed = copy wanted
+  for edit each in placed {
+    if each.anchor == 0 { each.anchor = @start() }
+    if each.head == 0 { each.head = @start() }
+  }
+
+  @settle(placed, primary)
 }
 
 pub fn Model.apply(edit self, command: Command) {
@@ -86,7 +102,7 @@ fn Model.paste(edit self, pasted: Str) {
 }
 
 // Merges the first pair that collides, until none does.
-pub fn Model.settle(edit self, wanted: [Selection], primary: Size? = none) {
+fn Model.settle(edit self, wanted: [Selection], primary: Size? = none) {
   var all = wanted.sorted_by(each => (low(each), high(each))), at = 0
   while at + 1 < all.size {
     (a, b) = (all[at], all[at + 1])
@@ -128,7 +144,8 @@ fn Model.replace(edit self, pieces: [Text]) {
 fn Model.stops(self) -> List<Stop> {
   var stops = List<Stop>(), offset = 0, line = 0, column = 0
   for next in unicode.graphemes(@text) {
-    stops.push(Stop { offset, line, column, next })
+    is_leading_mark = offset == 0 and next == "\u{feff}"
+    if not is_leading_mark { stops.push(Stop { offset, line, column, next }) }
     offset += next.size
     match next {
       "\n" | "\r\n" => (line, column) = (line + 1, 0)
@@ -143,6 +160,8 @@ fn Model.stops(self) -> List<Stop> {
 fn Model.stop_at(self, offset: Size) -> Stop {
   @stops().first_where(stop => stop.offset == offset) else panic("{offset} is misplaced")
 }
+
+fn Model.start(self) -> Size { @stops()[0].offset }
 
 fn Model.last_line(self) -> Int { @text.count("\n") }
 
@@ -176,7 +195,7 @@ fn Model.target(self, selection: Selection, motion: Motion) -> Selection {
     :down => @shifted(selection, 1)
     :line_start => caret(row[0].offset)
     :line_end => caret(row[row.size - 1].offset)
-    :text_start => caret(0)
+    :text_start => caret(@start())
     :text_end => caret(@text.size)
   }
 }
@@ -185,7 +204,7 @@ fn Model.shifted(self, selection: Selection, lines: Int) -> Selection {
   from = @stop_at(selection.head)
   (line, column) = (from.line + lines, selection.preferred_column else from.column)
   at = if line < 0 {
-    0
+    @start()
   } else if line > @last_line() {
     @text.size
   } else {
@@ -196,7 +215,9 @@ fn Model.shifted(self, selection: Selection, lines: Int) -> Selection {
 }
 
 // These two return the characters on one side of an offset, with the nearest first.
-fn Model.before(self, at: Size) -> List<Str> { unicode.graphemes(@text[..at]).list().reversed() }
+fn Model.before(self, at: Size) -> List<Str> {
+  unicode.graphemes(@text[@start()..at]).list().reversed()
+}
 
 fn Model.after(self, at: Size) -> List<Str> { unicode.graphemes(@text[at..]).list() }
 

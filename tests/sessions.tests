@@ -28,6 +28,19 @@ fn text_of(edit rng: random.Rng, pieces: Size) -> Text {
   text
 }
 
+const mark = "\u{feff}"
+
+// A text to edit, which often starts with a byte order mark, or has one that's nearly at the start.
+fn document_of(edit rng: random.Rng, pieces: Size) -> Text {
+  start = match rng.below(8) {
+    0 | 1 => copy mark
+    2 => text_of(edit rng, 1) + mark
+    else => ""
+  }
+
+  start + text_of(edit rng, pieces)
+}
+
 fn point_of(edit rng: random.Rng) -> Point {
   Point { line: rng.below(9) - 1, column: rng.below(9) - 1 }
 }
@@ -87,6 +100,12 @@ fn check_rules(before: Str, outcome: Outcome, editor: Editor) {
   expect outcome.selections == editor.selections()
   expect outcome.selections.all(each => boundaries.has(each.anchor) and boundaries.has(each.head))
 
+  if before.starts_with(mark) {
+    expect editor.text.starts_with(mark) and outcome.edits.all(change => change.start > 0)
+  }
+
+  if editor.text.starts_with(mark) { expect outcome.selections.all(each => each.start() > 0) }
+
   var repasted = copy editor
   copied = repasted.apply(:copy_selected).copied
   repasted.apply(:paste_pieces(copied))
@@ -106,9 +125,9 @@ fn apply_to_both(edit editor: Editor, edit model: Model, command: Command) {
 
 test "the editor agrees with the model" (seed: u64) {
   var rng = random.new(seed)
-  text = text_of(edit rng, rng.below(40))
+  text = document_of(edit rng, rng.below(40))
   tab_width = 1 + rng.below(5)
-  var editor = Editor(text, tab_width), model = Model { text, tab_width }
+  var editor = Editor(text, tab_width), model = Model(text, tab_width)
   for _ in 0..30 {
     command = command_of(edit rng, editor.selections().size)
     apply_to_both(edit editor, edit model, command)
@@ -117,7 +136,7 @@ test "the editor agrees with the model" (seed: u64) {
 
 test "it agrees from any selections that are set, with any preferred columns" (seed: u64) {
   var rng = random.new(seed)
-  text = text_of(edit rng, rng.below(40))
+  text = document_of(edit rng, rng.below(40))
   boundaries = boundaries_of(text)
   wanted = List.filled_by(1 + rng.below(8), _ => {
     at = rng.below(boundaries.size)
@@ -127,9 +146,9 @@ test "it agrees from any selections that are set, with any preferred columns" (s
   })
 
   primary = rng.below(wanted.size)
-  var editor = Editor(text), model = Model { text, tab_width: 4 }
+  var editor = Editor(text), model = Model(text)
   editor.set_selections(wanted, primary)
-  model.settle(wanted, primary)
+  model.set_selections(wanted, primary)
   expect editor.selections() == model.selections and editor.primary() == model.primary
   for motion in Motion.all {
     for command in [Command.move(motion), :extend(motion), :delete(motion)] {
@@ -141,14 +160,15 @@ test "it agrees from any selections that are set, with any preferred columns" (s
 
 test "a selection can be set at every boundary, and nowhere else" (seed: u64) {
   var rng = random.new(seed)
-  text = text_of(edit rng, rng.below(20))
+  text = document_of(edit rng, rng.below(20))
   boundaries = boundaries_of(text)
   for head in 0..text.size + 2 {
-    var editor = Editor(text)
+    var editor = Editor(text), model = Model(text)
     wanted = [Selection { anchor: boundaries[rng.below(boundaries.size)], head }]
     if boundaries.has(head) {
       editor.set_selections(wanted)
-      expect editor.selections() == wanted
+      model.set_selections(wanted, 0)
+      expect editor.selections() == model.selections
     } else {
       expect editor.set_selections(wanted) fails :misplaced(head)
     }
@@ -182,8 +202,8 @@ fn inserted_size(command: Command) -> Size {
   }
 }
 
-test "any commands on any text keep the rules" (text: Text, commands: Session) {
-  var editor = Editor(text)
+test "any commands on any text keep the rules" (has_mark: Bool, text: Text, commands: Session) {
+  var editor = Editor(if has_mark { mark + text } else { text })
   for command in commands {
     before = copy editor.text
     check_rules(before, editor.apply(command), editor)
