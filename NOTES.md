@@ -3,7 +3,6 @@
 ## Open questions about the spec
 - **Should a rectangle select a tab or a wide character that it only partly covers?** Here both of its edges go to the nearer side, and a line where they meet is left out like a short one. So columns 0 to 2 of three lines skip a middle line that starts with a tab, and typing misses it. The alternative is to select that whole character, or to put a caret beside it.
 - **Which side of an invisible character does a column mean?** Here it's the far side. So a drag from column 0, or from left of it, leaves out a line's leading escape or right-to-left mark. The alternative is the near side, at least for a negative column.
-- **Is a leading byte order mark part of the text?** Here it is. A new editor's caret and `:line_start` are before it, so typing there pushes it into the line. The alternative is to keep carets after it. For now, a caller should strip it first.
 
 ## Rules that must always hold
 1. My selections are in order and never overlap. Those that collide merge before any edit, and merging neither drops nor adds selected text.
@@ -14,6 +13,7 @@
 6. A caret that passes through short lines or tabs comes back to its column.
 7. A caret is never outside the text, inside a character, or between a CR and its LF.
 8. Copying, and then pasting the copied pieces straight back, leaves the text exactly as it was.
+9. A byte order mark that starts my text is never selected, deleted or moved.
 
 ## Other rules
 - Selections that hold text don't collide by touching, so both halves of "abab" can be selected as matches. A caret that touches a selection does.

@@ -68,6 +68,8 @@ A cut can leave fewer carets than pieces, since selections that touch leave just
 ## Offsets and columns
 An offset counts bytes of UTF-8. A `Point { line, column }` is a place on a fixed-width screen, counted from 0. A tab runs to the next tab stop, and a wide character takes two columns. Lines end with LF or CR LF, and aren't wrapped. A character is what a person sees as one, such as a letter with its accents, or a flag.
 
+A byte order mark at the very start of the text stays in the text and counts in offsets, but the text and its first line start after it, so no caret or anchor is ever before it. In `set_selections`, offset 0 stands for the place after it. That also goes for a mark that an edit brings to the start. Anywhere else, it's an ordinary invisible character.
+
 A command takes time roughly in proportion to the text and the carets. On one machine, a keystroke took 30 ms at 200,000 carets in 6 MB of text, and 70 ms at one caret in 100 MB, since an edit rebuilds the text. What's inserted counts once for each caret, and has no limit: 100 KB pasted whole at 5,000 carets made 500 MB of text, and took 1.4 GB of memory.
 
 ## What's proved
@@ -76,8 +78,9 @@ These hold for every call that returns. The claims are on `Editor` and its metho
 **Selections**
 - There's always at least one selection, and the selections are in order and never overlap, before an edit and after it.
 - Every selection is inside the text, and never cuts a code point in two. It's never between a CR and its LF either, which rests on the check below.
+- No caret or anchor is before a byte order mark that starts the text, and no command deletes or moves that mark.
 - Merging selects exactly the text that was selected before, drops no caret and adds none, and doesn't join selections that only touch. One that collides with no other is left as it is.
-- If `set_selections` succeeds, it has set the selections that were given, merged, and the primary one holds the one that was named. If it fails, it changes nothing. Given a primary index that's in range, it accepts any offsets that are at an end of the text or between printable ASCII characters.
+- If `set_selections` succeeds, it has set the selections that were given, merged and kept after a leading byte order mark, and the primary one holds the one that was named. If it fails, it changes nothing. Given a primary index that's in range, it accepts any offsets that are at an end of the text or between printable ASCII characters.
 
 **Edits**
 - A command's edits never overlap, so no character is deleted twice. Applying them to the old text gives the editor's new text.
@@ -88,7 +91,7 @@ These hold for every call that returns. The claims are on `Editor` and its metho
 - A copy or a cut returns exactly the text of each selection. Pasting a copy's pieces straight back leaves the text as it was.
 
 **Which selections survive**
-- An edit leaves a caret at the end of what replaced each selection, or at the end of a character that formed around that place. It leaves no others, and the primary selection's caret stays the primary one.
+- An edit leaves a caret at the end of what replaced each selection, or at the end of a character that formed around that place, or after a byte order mark that now starts the text. It leaves no others, and the primary selection's caret stays the primary one.
 - A copy changes nothing, and `:keep_primary` keeps just the primary selection.
 - Moving or extending takes each caret where the motion goes, and then merges those that collide. Moving left or right takes a selection to its own start or end instead.
 - Adding carets, a region or a match never loses a selection, though it may merge into another.

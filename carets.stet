@@ -103,13 +103,14 @@ pub type Editor { pub readonly text: Text, pub readonly tab_width: TabWidth, set
   // No caret or anchor is before a byte order mark that starts the text.
   claim every selection in @set.items { characters.mark_size(@text) <= selection.start() }
 
-// Starts with one caret, at the start of the text.
+// Starts with one caret, at the start of the text, or after its byte order mark.
 pub fn Editor.new(take text: Text, tab_width: TabWidth = 4) -> Editor {
   claim never panics
   claim result.text == old text and result.tab_width == tab_width
-  claim result.selections() == [Selection.caret(0)]
+  claim result.selections() == [Selection.caret(characters.mark_size(result.text))]
 
-  Editor { text, tab_width, set: SelectionSet([Selection.caret(0)], 0) }
+  caret = Selection.caret(characters.first_boundary(text))
+  Editor { text, tab_width, set: SelectionSet([caret], 0) }
 }
 
 pub fn Editor.selections(self) -> [Selection] { @set.items }
@@ -126,26 +127,49 @@ pub fn Editor.caret_points(self) -> List<Point> {
 }
 
 // Replaces the selections, as after a search or an undo. They may be in any order, and those that
-// collide are merged. `primary` is an index into `wanted`.
+// collide are merged. `primary` is an index into `wanted`. If the text starts with a byte order
+// mark, offset 0 stands for the place after it.
 pub fn Editor.set_selections(edit self, wanted: [Selection], primary: Size = 0)
     fails InvalidSelections {
   claim never panics except [characters.misread_line_break]
   claim terminates
   claim if fails { identical(self, old self) }
-  claim if succeeds { @set.is_made_of(wanted, wanted[primary]) }
+  claim if succeeds {
+    mark = characters.mark_size(@text)
+    meant = wanted.map(selection => Selection {
+      ..selection,
+      anchor: max(selection.anchor, mark),
+      head: max(selection.head, mark),
+    })
+
+    @set.is_made_of(meant, meant[primary])
+  }
+
   claim @text == old @text and @tab_width == old @tab_width
 
   // It only refuses for the reason that it gives.
   claim (fails :no_primary) == (primary >= wanted.size)
   claim if fails :misplaced(offset) {
-    not characters.is_plain_boundary(@text, offset)
+    offset != 0
+      and not characters.is_plain_boundary(@text, offset)
       and any selection in wanted { offset == selection.anchor or offset == selection.head }
   }
 
   if primary >= wanted.size { fail :no_primary }
-  offsets = wanted.flat_map(selection => [selection.anchor, selection.head])
+  start = characters.first_boundary(@text)
+  placed = wanted.map(selection => with_zero_as(selection, start))
+  offsets = placed.flat_map(selection => [selection.anchor, selection.head])
   if characters.find_misplaced(@text, offsets) is some(offset) { fail :misplaced(offset) }
-  @set = SelectionSet(wanted, primary)
+  @set = SelectionSet(placed, primary)
+}
+
+// Moves each end of the selection that's at offset 0 to `start`.
+fn with_zero_as(selection: Selection, start: Size) -> Selection {
+  Selection {
+    ..selection,
+    anchor: if selection.anchor == 0 { start } else { selection.anchor },
+    head: if selection.head == 0 { start } else { selection.head },
+  }
 }
 
 // Carries out the command at every selection.
@@ -162,7 +186,9 @@ pub fn Editor.apply(edit self, command: Command) -> ignorable Outcome {
 
   // A byte order mark that starts the text is never deleted or moved.
   claim every change in result.edits { characters.mark_size(old @text) <= change.start }
-  claim characters.mark_size(old @text) <= characters.mark_size(@text)
+  claim characters.mark_size(old @text) <= characters.mark_size(@text) by {
+    edits.mark_stays((old @text).bytes, result.edits)
+  }
 
   spec before = (old self).selections()
 

@@ -1,5 +1,6 @@
 // Steps over the characters that a person sees. A letter with its accents is one character, and so
-// is a joined emoji, a flag or a CR LF. A boundary is an offset between two characters.
+// is a joined emoji, a flag or a CR LF. A boundary is an offset between two characters. A byte
+// order mark that starts the text isn't one of its characters, so the first boundary is after that.
 //
 // Flags are pairs of letters, so finding where one starts means counting back through its whole run
 // of flags. These functions start from a known boundary, so that a long run doesn't take quadratic
@@ -14,16 +15,22 @@ pub spec fn mark_size(text: [u8]) -> Size {
   if text.size >= 3 and text[0] == 0xef and text[1] == 0xbb and text[2] == 0xbf { 3 } else { 0 }
 }
 
-// What the proofs know of a boundary: it's in the text, and cuts neither a code point nor a CR LF.
+// What the proofs know of a boundary: it's in the text, isn't before its byte order mark, and cuts
+// neither a code point nor a CR LF.
 pub spec fn is_stop(text: [u8], at: Int) -> Bool {
   opaque
-  text.is_boundary(at) and not (0 < at < text.size and text[at - 1] == '\r' and text[at] == '\n')
+
+  claim if result { mark_size(text) <= at }
+
+  mark_size(text) <= at
+    and text.is_boundary(at)
+    and not (0 < at < text.size and text[at - 1] == '\r' and text[at] == '\n')
 }
 
 // An end of the text is sure to be a boundary, and so is a place between printable ASCII
 // characters.
 pub spec fn is_plain_boundary(text: [u8], at: Int) -> Bool {
-  at == 0
+  at == mark_size(text)
     or at == text.size
     or (0 < at < text.size and 32 <= text[at - 1] < 127 and 32 <= text[at] < 127)
 }
@@ -50,10 +57,11 @@ spec fn is_piece(text: [u8], start: Int, end: Int) -> Bool {
 // Says that one character lies between the two offsets, or that there's none left to pass.
 pub spec fn is_step(text: Str, from: Size, direction: Direction, to: Size) -> Bool {
   opaque
+  first = mark_size(text)
   is_stop(text, from) and match direction {
-    :backward if from == 0 => to == 0
+    :backward if from == first => to == first
     :backward if is_amid_flags(text, from) => to == from - 2 * flag_letter_size
-    :backward => to == unicode.grapheme_start(text, from - 1)
+    :backward => to == first + unicode.grapheme_start(text[first..], from - 1 - first)
     :forward => to == from + (unicode.graphemes(text[from..]).first()?.size else 0)
   }
 }
@@ -89,10 +97,11 @@ pub fn beside(text: Str, at: Size, direction: Direction) -> Str? {
     is_piece(text, start, end) and character.bytes == text.bytes[start..end]
   }
 
+  first = first_boundary(text)
   character = match direction {
-    :backward if at == 0 => return none
+    :backward if at == first => return none
     :backward if is_amid_flags(text, at) => text[at - 2 * flag_letter_size..at]
-    :backward => text[unicode.grapheme_start(text, at - 1)..at]
+    :backward => text[first + unicode.grapheme_start(text[first..], at - 1 - first)..at]
     :forward => try unicode.graphemes(text[at..]).first()
   }
 
@@ -101,8 +110,17 @@ pub fn beside(text: Str, at: Size, direction: Direction) -> Str? {
   character
 }
 
+const byte_order_mark = "\u{feff}"
+
+// Returns where the text starts, which is after its byte order mark if it has one.
+pub fn first_boundary(text: Str) -> Size {
+  claim result == mark_size(text) and is_stop(text, result)
+
+  if text.starts_with(byte_order_mark) { byte_order_mark.size } else { 0 }
+}
+
 pub fn edge_of(text: Str, direction: Direction) -> Size {
-  if direction == :backward { 0 } else { text.size }
+  if direction == :backward { first_boundary(text) } else { text.size }
 }
 
 fn cuts_line_break(text: Str, at: Size) -> Bool {
@@ -135,10 +153,11 @@ pub fn step(text: Str, from: Size, direction: Direction) -> Size {
   direction.past(from, beside(text, from, direction) else return from)
 }
 
-// Says that `rounded` is `at`, or else the end of a character that `at` is inside.
+// Says that `rounded` is `at`, or else the end of a character that `at` is inside, or of the byte
+// order mark that it's before.
 pub spec fn rounds_to(text: Str, at: Int, rounded: Size) -> Bool {
   opaque
-  rounded == at or any start: Size {
+  rounded == at or (at < rounded and rounded == mark_size(text)) or any start: Size {
     start < at < rounded and is_step(text, start, :forward, rounded)
   }
 }
@@ -172,10 +191,11 @@ pub fn find_misplaced(text: Str, offsets: [Size]) -> Size? {
 
   claim if result is some(offset) { offsets.has(offset) and not is_plain_boundary(text, offset) }
 
-  var known: Size = 0
+  var known = first_boundary(text)
   sorted = offsets.sorted()
   for index, offset in sorted {
-    invariant is_stop(text, known) and known == if index == 0 { 0 } else { sorted[index - 1] }
+    invariant is_stop(text, known)
+      and known == if index == 0 { mark_size(text) } else { sorted[index - 1] }
 
     if offset > text.size or round_up(text, known, offset) != offset { return offset }
     known = offset

@@ -1,6 +1,6 @@
 // Turns selections into edits, and applies those to the text in one pass.
 
-import ./characters { is_stop, rounds_to }
+import ./characters { is_stop, mark_size, rounds_to }
 import ./selections { Selection, SelectionSet, are_in, carets_merge, is_selected }
 
 // Replaces the bytes from `start` up to `end` with `text`. The offsets of all of a command's edits
@@ -34,6 +34,16 @@ pub proof fn rewriting_changes_nothing(text: [u8], edits: [Edit]) {
   claim applied(text, edits) is some(bytes) and bytes == text
 
   if edits.size > 0 { rewriting_changes_nothing(text, edits[..edits.size - 1]) }
+}
+
+// Edits that are all after a byte order mark leave it at the start of the text.
+pub proof fn mark_stays(text: [u8], edits: [Edit]) {
+  require every change in edits { mark_size(text) <= change.start }
+  claim if applied(text, edits) is some(bytes) { mark_size(text) <= mark_size(bytes) }
+
+  if mark_size(text) > 0 and edits.last() is some(last) and last.start <= last.end <= text.size {
+    mark_stays(text[..last.start] + last.text.bytes + text[last.end..], edits[..edits.size - 1])
+  }
 }
 
 // Says whether the edits remove the byte at offset `at`.
@@ -170,16 +180,21 @@ fn carets_after(text: Str, edits: [Edit]) -> List<Selection> {
     caret == Selection.caret(caret.head) and rounds_to(text, landing(edits, index), caret.head)
   }
 
-  var carets = List<Selection>(), at: Size = 0, growth = 0
+  var carets = List<Selection>(), at = characters.first_boundary(text), growth = 0
   for index, change in edits {
     invariant growth == growth_of(edits[..index]) and carets.size == index
-    invariant if index == 0 { at == 0 } else { rounds_to(text, landing(edits, index - 1), at) }
+    invariant if index == 0 {
+      at == mark_size(text)
+    } else {
+      rounds_to(text, landing(edits, index - 1), at)
+    }
 
     prove if index > 0 { landing(edits, index - 1) <= landing(edits, index) }
     prove landing(edits, index) == change.start + growth + change.text.size
     growth += change.text.size - (change.end - change.start)
 
-    // An edit can join characters, as when a letter is typed before an accent.
+    // An edit can join characters, as when a letter is typed before an accent. It can also bring a
+    // byte order mark to the start.
     at = characters.round_up(text, at, change.end + growth)
     carets.push(Selection.caret(at))
   }

@@ -1,12 +1,12 @@
 // Finds lines. A line ends with LF or CR LF, or at the end of the text.
 
-import ./characters { Direction, is_line_break, is_stop, is_within_line }
+import ./characters { Direction, first_boundary, is_line_break, is_stop, is_within_line, mark_size }
 
-// The offsets of a line's text, without its line break.
+// The offsets of a line's text, without its line break or the text's byte order mark.
 pub data Line { start: Size, end: Size }
 
 pub spec fn is_start(text: [u8], at: Size) -> Bool {
-  is_stop(text, at) and (at == 0 or is_line_break(text, at - 1, at))
+  is_stop(text, at) and (at == mark_size(text) or is_line_break(text, at - 1, at))
 }
 
 pub spec fn is_end(text: [u8], at: Size) -> Bool {
@@ -40,7 +40,7 @@ pub fn around(text: Str, at: Size) -> Line {
 pub fn nearest(text: Str, number: Int) -> Line {
   claim result.is_in(text)
 
-  var start: Size = 0
+  var start = first_boundary(text)
   for _ in 0..number {
     feed = text.bytes[start..].find('\n') else break
     start += feed + 1
@@ -66,7 +66,7 @@ pub fn Line.has(self, at: Size) -> Bool { @start <= at <= @end }
 
 pub spec fn Line.has_neighbor(self, text: [u8], direction: Direction, neighbor: Line?) -> Bool {
   match (neighbor, direction) {
-    (none, :backward) => @start == 0
+    (none, :backward) => @start == mark_size(text)
     (none, :forward) => @end == text.size
     (some(line), :backward) => line.is_in(text) and is_line_break(text, line.end, @start)
     (some(line), :forward) => line.is_in(text) and is_line_break(text, @end, line.start)
@@ -90,7 +90,7 @@ pub fn start_of(text: Str, at: Size) -> Size {
 
   claim is_start(text, result) and is_within_line(text, result, at)
 
-  if text.bytes[..at].find_last('\n') is some(feed) { feed + 1 } else { 0 }
+  if text.bytes[..at].find_last('\n') is some(feed) { feed + 1 } else { first_boundary(text) }
 }
 
 // Returns the end of the line that `at` is in, before its line break.

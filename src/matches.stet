@@ -70,12 +70,13 @@ fn next_match(text: Str, set: SelectionSet) -> Selection? {
   // Only the gaps between selections are searched, so a match never overlaps one. The search
   // starts after the primary selection, and wraps around to end before it.
   taken = set.items.filter(item => not item.is_empty())
-  prove are_apart(taken) and are_in(taken, text) and is_stop(text, 0)
+  prove are_apart(taken) and are_in(taken, text)
   first = taken.count(item => item.start() < primary.end())
   for step in 0..taken.size + 1 {
     gap = (first + step) % (taken.size + 1)
-    start = if gap == 0 { 0 } else { taken[gap - 1].end() }
+    start = if gap == 0 { characters.first_boundary(text) } else { taken[gap - 1].end() }
     end = if gap == taken.size { text.size } else { taken[gap].start() }
+    prove start <= end
     prove every item in taken { not overlap(item, start, end) }
     if find(text, wanted, start, end) is some(found) { return found }
   }

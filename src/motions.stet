@@ -39,13 +39,13 @@ spec fn reaches(text: Str, motion: Motion, from: Size, to: Size) -> Bool {
     :right => is_step(text, from, :forward, to) and is_short_step(text, from, :forward, to)
     :word_left => is_short_step(text, from, :backward, to)
     :word_right => is_short_step(text, from, :forward, to)
-    :up if is_within_line(text, 0, from) => to == 0
+    :up if is_within_line(text, 0, from) => to == characters.mark_size(text)
     :up => lines.are_neighbors(text, to, from)
     :down if is_within_line(text, from, text.size) => to == text.size
     :down => lines.are_neighbors(text, from, to)
     :line_start => lines.is_start(text, to) and is_within_line(text, to, from)
     :line_end => lines.is_end(text, to) and is_within_line(text, from, to)
-    :text_start => to == 0
+    :text_start => to == characters.mark_size(text)
     :text_end => to == text.size
   }
 }

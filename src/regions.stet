@@ -64,7 +64,7 @@ fn row_in(text: Str, tab_width: TabWidth, line: lines.Line, from: Int, to: Int) 
 pub fn caret_points(text: Str, tab_width: TabWidth, set: SelectionSet) -> List<Point> {
   proved require are_in(set.items, text)
 
-  var points = List<Point>(), number = 0, line = lines.around(text, 0)
+  var points = List<Point>(), number = 0, line = lines.nearest(text, 0)
   var ruler = Ruler(text, line, tab_width)
   for selection in set.items {
     invariant line.is_in(text)

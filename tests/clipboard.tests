@@ -49,12 +49,13 @@ test "there's nothing for the clipboard unless text was copied" {
 }
 
 test "pasting what was cut puts each piece back" {
+  lead = each("", "-")  // A byte order mark is only cut if it doesn't start the text.
   first = each("", "a", "\u{feff}a", "a\r")
   last = each("", "b", "b\r")
-  var editor = editor_of("^{first}|-^mid|-^{last}|")
+  var editor = editor_of("{lead}^{first}|-^mid|-^{last}|")
   text = editor.apply(:cut_selected).clipboard_text() else panic("mid was cut")
   editor.apply(:paste(text))
-  expect picture_of(editor) == "{first}|-mid|-{last}|"
+  expect picture_of(editor) == "{lead}{first}|-mid|-{last}|"
 }
 
 fn cut_and_pasted(picture: Str) -> Text {
