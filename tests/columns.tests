@@ -87,3 +87,10 @@ test "the farthest added caret is the primary one" {
   editor.apply(:add_above)
   expect editor.primary() == 0
 }
+
+test "a caret that's added or moved in column 0 is before any invisible character" {
+  expect after("|ab\n\u{1b}[2mb", [:add_below, :insert("#")]) == "#|ab\n#|\u{1b}[2mb"
+  expect after("\u{1b}a\n|b", [:add_above]) == "|\u{1b}a\n|b"
+  expect after("\u{1b}|a\n\u{feff}b", [:move(:down)]) == "\u{1b}a\n|\u{feff}b"
+  expect after("\u{feff}\u{1b}a\n|b", [:move(:up)]) == "\u{feff}|\u{1b}a\nb"
+}

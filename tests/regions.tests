@@ -57,3 +57,21 @@ test "carets are drawn at their lines and columns" {
   editor = editor_of("|a\t|日|\r\n\n«x\ny»\n|", 8)
   expect editor.caret_points() == [at(0, 0), at(0, 8), at(0, 10), at(2, 0), at(4, 0)]
 }
+
+test "a rectangle from column 0 takes a line's leading invisible characters" {
+  var editor = editor_of("\u{1b}[1ma\n\u{1b}[2mb")
+  editor.apply(:select(:rectangle(at(0, 0), at(1, 3))))
+  expect editor.apply(:cut_selected).copied == ["\u{1b}[1m", "\u{1b}[2m"]
+  expect picture_of(editor) == "|a\n|b"
+}
+
+test "a click or a drag in column 0, or left of it, goes to the start of the line" {
+  column = each(0, -1, Int.min_value())
+  expect after("a\n\u{1b}b", [:select(:caret(at(1, column)))]) == "a\n|\u{1b}b"
+  expect after("\u{200f}ab", [:select(:range(at(0, 1), at(0, column)))]) == "«\u{200f}a»b"
+}
+
+test "any other column means the far side of an invisible character" {
+  expect after("a\u{1b}b", [:select(:caret(at(0, 1)))]) == "a\u{1b}|b"
+  expect after("\u{1b}\tb", [:select(:caret(at(0, 1)))]) == "\u{1b}|\tb"
+}
