@@ -50,12 +50,16 @@ spec fn reaches(text: Str, motion: Motion, from: Size, to: Size) -> Bool {
   }
 }
 
-// A vertical motion keeps the preferred column, or else sets one. The others forget it.
+// A vertical motion keeps the preferred column, or else sets one. The others forget it. Column 0,
+// or any left of it, is the start of a line, unless the caret goes down from the last line.
 spec fn is_target(text: Str, motion: Motion, from: Selection, to: Selection) -> Bool {
   to.is_empty()
     and reaches(text, motion, from.head, to.head)
     and if motion is :up | :down {
-      to.preferred_column is some(column) and column == (from.preferred_column else column)
+      is_past_end = motion == :down and is_within_line(text, from.head, text.size)
+      to.preferred_column is some(column)
+        and column == (from.preferred_column else column)
+        and (column > 0 or is_past_end or lines.is_start(text, to.head))
     } else {
       to.preferred_column is none
     }

@@ -22,6 +22,16 @@ pub type Region =
 pub fn selections_in(text: Str, tab_width: TabWidth, region: Region) -> SelectionSet {
   claim are_in(result.items, text)
 
+  // A click or a drag in column 0, or left of it, is at the start of a line.
+  claim if region is :caret(point) and point.column <= 0 {
+    lines.is_start(text, result.items[0].head)
+  }
+
+  claim if region is :range(from, to) {
+    (from.column > 0 or lines.is_start(text, result.items[0].anchor))
+      and (to.column > 0 or lines.is_start(text, result.items[0].head))
+  }
+
   match region {
     :caret(point) => SelectionSet([Selection.caret(offset_at(text, tab_width, point))], 0)
     :range(from, to) => {

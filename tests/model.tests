@@ -168,8 +168,9 @@ fn Model.last_line(self) -> Int { @text.count("\n") }
 // A tie goes to the left column, and to the last of the stops that are in it.
 fn Model.offset_at(self, line: Int, column: Int) -> Size {
   row = @stops().filter(stop => stop.line == line.clamp(0, @last_line()))
+  if column <= 0 { return row[0].offset }
   nearest = row.sorted_by(stop => ((stop.column - column).abs(), stop.column))[0]
-  if nearest.column > max(column, 0) { return nearest.offset }
+  if nearest.column > column { return nearest.offset }
   row.filter(stop => stop.column == nearest.column).reversed()[0].offset
 }
 

@@ -9,9 +9,9 @@ import ./model { Model }
 const plain: List<Text> = ["a", "a", "b", "ab", "_", " ", "+", "\t", "\n", "\n", "\n"]
 const awkward: List<Text> = ["\r\n", "\r", "日", "\u{301}", "\u{feff}", "\u{200d}", "🇫", "👩"]
 
-// A digit, a sign that joins the character after it, a Hangul letter that joins itself, and a
-// Burmese vowel sign that doesn't join its letter.
-const rare: List<Text> = ["7", "\u{600}", "\u{1100}", "\u{102c}"]
+// A digit, a sign that joins the character after it, a Hangul letter that joins itself, a Burmese
+// vowel sign that doesn't join its letter, and an escape.
+const rare: List<Text> = ["7", "\u{600}", "\u{1100}", "\u{102c}", "\u{1b}"]
 
 fn text_of(edit rng: random.Rng, pieces: Size) -> Text {
   var text = ""
@@ -172,6 +172,36 @@ test "a selection can be set at every boundary, and nowhere else" (seed: u64) {
     } else {
       expect editor.set_selections(wanted) fails :misplaced(head)
     }
+  }
+}
+
+test "every way into column 0 ends where :line_start does" (seed: u64) {
+  var rng = random.new(seed)
+  row = ["", "\u{1b}", "\u{200f}", "\r", "\u{301}", mark][rng.below(6)] + text_of(edit rng, 3)
+  var editor = Editor("{row.replace("\n", "")}\n".repeat(3))
+  (line, column) = (rng.below(3), -rng.below(3))
+  (inside, edge) = (Point { line, column: rng.below(6) }, Point { line, column })
+  editor.apply(:select(:caret(inside)))
+  start = editor.apply(:move(:line_start)).selections[0].head
+
+  for region in [Region.caret(edge), :range(inside, edge), :rectangle(inside, edge)] {
+    expect editor.apply(:select(region)).selections[0].head == start
+  }
+
+  for region in [Region.range(edge, inside), :rectangle(edge, inside)] {
+    expect editor.apply(:select(region)).selections[0].anchor == start
+  }
+
+  for (command, lines) in [
+    (Command.move(:up), 1),
+    (:add_above, 1),
+    (:move(:down), -1),
+    (:add_below, -1),
+  ] {
+    if line + lines < 0 { continue }
+    neighbor = Point { line: line + lines, column }
+    editor.apply(:select(:rectangle(neighbor, neighbor)))
+    expect editor.apply(command).selections.any(each => each.head == start)
   }
 }
 
