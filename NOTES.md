@@ -2,7 +2,6 @@
 
 ## Open questions about the spec
 - **Should a rectangle select a tab or a wide character that it only partly covers?** Here both of its edges go to the nearer side, and a line where they meet is left out like a short one. So columns 0 to 2 of three lines skip a middle line that starts with a tab, and typing misses it. The alternative is to select that whole character, or to put a caret beside it.
-- **Which side of an invisible character does a column mean?** Here it's the far side. So a drag from column 0, or from left of it, leaves out a line's leading escape or right-to-left mark. The alternative is the near side, at least for a negative column.
 
 ## Rules that must always hold
 1. My selections are in order and never overlap. Those that collide merge before any edit, and merging neither drops nor adds selected text.
@@ -24,6 +23,7 @@
 - A column inside a tab or a wide character goes to its nearer side, or to its left side from the middle.
 - Control characters, a lone CR and a byte order mark take no columns. A lone CR doesn't end a line.
 - A rectangle leaves out a line that's too short to reach it. But if it selects nothing on any line, as in a straight drag down, every line gets a caret.
+- Column 0, or any column left of it, is where `:line_start` goes. Any other column means the far side of an invisible character.
 - A point outside the text stands for the nearest line, and the nearest place in it.
 - A word is a run of letters, digits and underscores, with their accents, vowel signs and joining signs. Anything else ends it, even an apostrophe or a soft hyphen. A word motion passes blanks, and then one word or one run of symbols. A line break is a step of its own.
 - A match is exact, including its case, and may be part of a longer word. It never overlaps a selection or cuts a character in two. The search starts after the primary selection and wraps around, and if it finds nothing, nothing changes.

@@ -102,6 +102,7 @@ These hold for every call that returns. The claims are on `Editor` and its metho
 - Left and right pass one character, as the unicode package counts them, unless the text ends there. Going left through a run of flags takes a shortcut that's only tested.
 - The start and end of a line or of the text are exact.
 - Up and down go to the next line, or from the first or last line to that end of the text. They keep a caret's preferred column, or set one, and other motions forget it.
+- A click or a drag in column 0, or left of it, is at the start of a line. So is a caret that prefers such a column, when it moves to the next line or is added there. For a rectangle, that's only tested.
 - A word motion gets somewhere unless the text ends there, and either stays in its line or passes just one line break.
 
 **Panics.** Every command ends, as do `set_selections` and `caret_points`. No call panics, except for running out of memory, or at the checks below. But your own code panics if it passes a negative offset, or a tab width that isn't from 1 to 10,000, so test one from outside with `Size.of` or `TabWidth.of`.
@@ -115,7 +116,7 @@ A failed check would panic. No input is known to fail one.
 Generated sessions in tests/ compare the first five with a plain model, or with the unicode package.
 - That a caret is never inside a character of several code points, such as a flag, and that `set_selections` accepts every boundary and nothing else.
 - Where in its line a word ends, and so how much of the line deleting a word removes. Every assigned code point is tried inside a word.
-- Columns: where in its line a caret lands by moving up or down or by being added, what a click, a drag or a rectangle selects, and `caret_points`.
+- Columns, apart from the rule for column 0 above: where in its line a caret lands by moving up or down or by being added, what a click, a drag or a rectangle selects, and `caret_points`.
 - That next match finds a match if there is one, and that it's the next one.
 - Which way a merged selection faces, and which preferred column it keeps.
 - That pasting `clipboard_text()` gives each caret its own piece back, if no piece has a line break.

@@ -48,11 +48,13 @@ pub fn Ruler.column_of(edit self, offset: Size) -> Int {
 }
 
 // Returns the line's nearest boundary to the column. The middle of a tab or a wide character goes
-// to its left side.
-pub fn Ruler.offset_at(edit self, wanted: Int) -> Size {
+// to its left side. Column 0, or any left of it, is the start of the line, and any other is on the
+// far side of the invisible characters in it.
+pub fn Ruler.offset_at(edit self, column: Int) -> Size {
   claim is_stop(@text, result) and @line.has(result)
+  claim if column <= 0 { result == @line.start }
 
-  column = max(wanted, 0)
+  if column <= 0 { return @line.start }
   if column < @column { @rewind() }
   if column - @column >= (@ahead?.width else 0) { @advance_to(column) }
   if @ahead is some(glyph) and column - @column > glyph.width / 2 { @at + glyph.size } else { @at }

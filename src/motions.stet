@@ -289,7 +289,9 @@ fn vertical_targets(
     aims.clear()
     while selections.get(targets.size) is some(selection) and line.has(selection.head) {
       invariant every aim in aims {
-        aim.index < targets.size and line.has(selections[aim.index].head)
+        aim.index < targets.size
+          and line.has(selections[aim.index].head)
+          and targets[aim.index].preferred_column == aim.column
       }
 
       column = selection.preferred_column else ruler.column_of(selection.head)
@@ -317,7 +319,9 @@ fn place(take ruler: Ruler, edit aims: [Aim], edit targets: [Selection]) {
 
   claim every index, target in targets {
     target == (old targets)[index]
-      or ((any aim in old aims { aim.index == index })
+      or ((any aim in old aims {
+        aim.index == index and (aim.column > 0 or target.head == (old ruler).line.start)
+      })
         and target.is_empty()
         and is_stop((old ruler).text, target.head)
         and (old ruler).line.has(target.head)
