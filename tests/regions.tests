@@ -29,6 +29,35 @@ test "a rectangle leaves out a line that doesn't reach it, so Backspace stays in
   expect after("abcde\nx\nxy\nabc", [:select(rectangle), :delete(:left)]) == "ab|e\nx\nxy\nab|"
 }
 
+test "a rectangle selects a tab that it only partly covers, and doesn't skip the line" {
+  rectangle: Region = :rectangle(at(0, 0), at(3, 2))
+  text = "    a\n\tb\n\n    c"
+  expect after(text, [:select(rectangle)]) == "^  |  a\n^\t|b\n\n^  |  c"
+  expect after(text, [:select(rectangle), :insert("x")]) == "x|  a\nx|b\n\nx|  c"
+}
+
+test "a rectangle selects a wide character that it only partly covers" {
+  expect dragged("abcd\n日本\nabcd", at(0, 0), at(2, 1)) == "^a|bcd\n^日|本\n^a|bcd"
+}
+
+test "of two characters that a rectangle partly covers, it selects the left one" {
+  expect dragged("\t\tb", at(0, 5), at(0, 3)) == "«\t»\tb"
+  expect dragged("\t\tb", at(0, 3), at(0, 5)) == "^\t|\tb"
+}
+
+test "a rectangle has its left edge's column, and not its right edge's" {
+  expect dragged("\t\tb", at(0, 4), at(0, 5)) == "\t^\t|b"
+  expect dragged("\t\tb", at(0, 3), at(0, 4)) == "^\t|\tb"
+  expect dragged("\t\tb", at(0, -2), at(0, 1)) == "^\t|\tb"
+  expect dragged("\t\tb", at(0, each(-2, 0)), at(0, 0)) == "|\t\tb"
+  expect dragged("\t\tb", at(0, 1), at(0, 1)) == "|\t\tb"
+}
+
+test "a rectangle's edges stay at their nearer sides if there's anything between them" {
+  expect dragged("\ta\tb", at(0, 3), at(0, 6)) == "\t^a|\tb"
+  expect dragged("\u{1b}\tb", at(0, 0), at(0, 1)) == "^\u{1b}|\tb"
+}
+
 test "a rectangle with no text in it puts a caret on every line" {
   expect dragged("abc\n\nabc", at(0, 2), at(2, 2)) == "ab|c\n|\nab|c"
   expect dragged("abc\n\na", at(0, 7), at(2, 9)) == "abc|\n|\na|"
