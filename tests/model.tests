@@ -264,7 +264,7 @@ fn Model.select(edit self, region: Region, kept: [Selection]) {
     :rectangle(a, b) => {
       rows = List.filled_by((b.line - a.line).abs() + 1, step => {
         line = a.line + step * (b.line - a.line).sign()
-        (anchor, head) = (@offset_at(line, a.column), @offset_at(line, b.column))
+        (anchor, head) = @row_ends(line, a.column, b.column)
         Selection { anchor, head, preferred_column: b.column }
       })
 
@@ -273,6 +273,21 @@ fn Model.select(edit self, region: Region, kept: [Selection]) {
   }
 
   @settle(kept + chosen, kept.size + chosen.size - 1)
+}
+
+// Returns the anchor and the head of one line of a rectangle.
+fn Model.row_ends(self, line: Int, from: Int, to: Int) -> (Size, Size) {
+  (anchor, head) = (@offset_at(line, from), @offset_at(line, to))
+  if anchor != head { return (anchor, head) }
+  row = @stops().filter(stop => stop.line == line.clamp(0, @last_line()))
+  for index in 1..row.size {
+    (left, right) = (row[index - 1], row[index])
+    if max(left.column, min(from, to)) < min(right.column, max(from, to)) {
+      return if from < to { (left.offset, right.offset) } else { (right.offset, left.offset) }
+    }
+  }
+
+  (anchor, head)
 }
 
 fn Model.add_next_match(edit self) {

@@ -104,3 +104,43 @@ test "any other column means the far side of an invisible character" {
   expect after("a\u{1b}b", [:select(:caret(at(0, 1)))]) == "a\u{1b}|b"
   expect after("\u{1b}\tb", [:select(:caret(at(0, 1)))]) == "\u{1b}|\tb"
 }
+
+// Returns the offset of the character that fills each column, with tabs 4 wide.
+fn cells_of(characters: [Str]) -> List<Size> {
+  var cells = List<Size>(), offset = 0
+  for character in characters {
+    width = match character {
+      "\t" => 4 - cells.size % 4
+      "日" => 2
+      "a" => 1
+      else => 0
+    }
+
+    cells.grow_by(width, offset)
+    offset += character.size
+  }
+
+  cells
+}
+
+test "a rectangle skips no line with text in its columns, and selects none that's outside them" {
+  kinds = ["", "a", "\t", "日", "\u{1b}"]
+  characters = [kinds[each(0..5)], kinds[each(0..5)], kinds[each(0..5)], kinds[each(0..5)]]
+  cells = cells_of(characters)
+
+  // The line below is long enough that the rectangle always has text on it.
+  line = characters.join("")
+  var editor = editor_of("{line}\n{"x".repeat(20)}")
+  for from in -2..cells.size + 2 {
+    for to in -2..cells.size + 2 {
+      covered = cells[min(from, to).clamp(0, cells.size)..max(from, to).clamp(0, cells.size)]
+      row = editor.apply(:select(:rectangle(at(0, from), at(1, to)))).selections[0]
+      if not covered.is_empty() {
+        expect row.end() <= line.size and not row.is_empty()
+        expect (row.anchor < row.head) == (from < to)
+      }
+
+      expect cells.all(offset => covered.has(offset) or not (row.start() <= offset < row.end()))
+    }
+  }
+}
