@@ -1,8 +1,5 @@
 # Notes
 
-## Open questions about the spec
-- **Should a rectangle select a tab or a wide character that it only partly covers?** Here both of its edges go to the nearer side, and a line where they meet is left out like a short one. So columns 0 to 2 of three lines skip a middle line that starts with a tab, and typing misses it. The alternative is to select that whole character, or to put a caret beside it.
-
 ## Rules that must always hold
 1. My selections are in order and never overlap. Those that collide merge before any edit, and merging neither drops nor adds selected text.
 2. No character is deleted twice, and none is deleted unless it was selected or a caret deleted over it.
@@ -13,6 +10,7 @@
 7. A caret is never outside the text, inside a character, or between a CR and its LF.
 8. Copying, and then pasting the copied pieces straight back, leaves the text exactly as it was.
 9. A byte order mark that starts my text is never selected, deleted or moved.
+10. A rectangle never skips a line that has text in its columns.
 
 ## Other rules
 - Selections that hold text don't collide by touching, so both halves of "abab" can be selected as matches. A caret that touches a selection does.
@@ -22,6 +20,7 @@
 - Moving up or down keeps the preferred column, and a rectangle sets it to the column where the drag ended. Typing, deleting and other motions forget it.
 - A column inside a tab or a wide character goes to its nearer side, or to its left side from the middle.
 - Control characters, a lone CR and a byte order mark take no columns. A lone CR doesn't end a line.
+- If that leaves a line of a rectangle with nothing selected, its leftmost character that fills a column between the edges is selected whole, facing the way of the drag. The left edge's column is between them, and the right edge's isn't. An invisible character counts as something selected, so columns 0 to 1 of an escape and a tab select just the escape.
 - A rectangle leaves out a line that's too short to reach it. But if it selects nothing on any line, as in a straight drag down, every line gets a caret.
 - Column 0, or any column left of it, is where `:line_start` goes. Any other column means the far side of an invisible character.
 - A point outside the text stands for the nearest line, and the nearest place in it.

@@ -113,10 +113,11 @@ A failed check would panic. No input is known to fail one.
 - That a line's width and the size of an edited text don't overflow, which would take a text far too large for memory.
 
 ## What's only tested
-Generated sessions in tests/ compare the first five with a plain model, or with the unicode package.
+Generated sessions in tests/ compare the first six with a plain model, or with the unicode package.
 - That a caret is never inside a character of several code points, such as a flag, and that `set_selections` accepts every boundary and nothing else.
 - Where in its line a word ends, and so how much of the line deleting a word removes. Every assigned code point is tried inside a word.
 - Columns, apart from the rule for column 0 above: where in its line a caret lands by moving up or down or by being added, what a click, a drag or a rectangle selects, and `caret_points`.
+- That a rectangle never skips a line with text in its columns. Every pair of columns is also tried on short lines of tabs and narrow, wide and invisible characters.
 - That next match finds a match if there is one, and that it's the next one.
 - Which way a merged selection faces, and which preferred column it keeps.
 - That pasting `clipboard_text()` gives each caret its own piece back, if no piece has a line break.

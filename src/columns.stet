@@ -55,9 +55,29 @@ pub fn Ruler.offset_at(edit self, column: Int) -> Size {
   claim if column <= 0 { result == @line.start }
 
   if column <= 0 { return @line.start }
+  @seek(column)
+  if @ahead is some(glyph) and column - @column > glyph.width / 2 { @at + glyph.size } else { @at }
+}
+
+// Returns the start and the end of the character that fills the column, if the line reaches it.
+pub fn Ruler.character_in(edit self, column: Int) -> (Size, Size)? {
+  require column >= 0
+
+  claim if result is some((start, end)) {
+    is_stop(@text, start) and is_stop(@text, end) and @line.has(start) and @line.has(end)
+  }
+
+  @seek(column)
+  glyph = try @ahead
+  (@at, @at + glyph.size)
+}
+
+// Stops before the character that fills the column, or else at the end of the line.
+fn Ruler.seek(edit self, column: Int) {
+  require column >= 0
+
   if column < @column { @rewind() }
   if column - @column >= (@ahead?.width else 0) { @advance_to(column) }
-  if @ahead is some(glyph) and column - @column > glyph.width / 2 { @at + glyph.size } else { @at }
 }
 
 // Passes each character that ends at or before the column.

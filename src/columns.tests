@@ -1,4 +1,4 @@
-type Question = column_of(u8) | offset_at(u8)
+type Question = column_of(u8) | offset_at(u8) | character_in(u8)
 
 test "a ruler that has been used answers as a new one does" (questions: List<Question>) {
   text = "a\t日\u{feff}e\u{301}\t\t本b"
@@ -13,6 +13,8 @@ test "a ruler that has been used answers as a new one does" (questions: List<Que
         expect used.column_of(offset) == fresh.column_of(offset)
       }
       :offset_at(number) => expect used.offset_at(number % 22) == fresh.offset_at(number % 22)
+      :character_in(number) =>
+        expect used.character_in(number % 22) == fresh.character_in(number % 22)
     }
   }
 }

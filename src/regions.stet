@@ -15,8 +15,9 @@ pub type Region =
   // All of the text between two points.
   | range(Point, Point)
 
-  // A selection on each line that has text between the two columns, once a column inside a tab or a
-  // wide character has gone to its nearer side. If none has, a caret on every line.
+  // A selection on each line that has text between the two columns. If none has, a caret on every
+  // line. An edge inside a tab or a wide character goes to its nearer side, but if that selects
+  // nothing of a line, its leftmost character that fills one of those columns is selected whole.
   | rectangle(Point, Point)
 
 pub fn selections_in(text: Str, tab_width: TabWidth, region: Region) -> SelectionSet {
@@ -66,8 +67,15 @@ fn row_in(text: Str, tab_width: TabWidth, line: lines.Line, from: Int, to: Int) 
   claim result.is_in(text) and line.has(result.anchor) and line.has(result.head)
 
   var ruler = Ruler(text, line, tab_width)
-  anchor = ruler.offset_at(from)
-  Selection { anchor, head: ruler.offset_at(to), preferred_column: to }
+  var anchor = ruler.offset_at(from), head = ruler.offset_at(to)
+
+  // The edges can meet beside a tab or a wide character that's only partly between them.
+  (left, right) = (max(min(from, to), 0), max(from, to))
+  if anchor == head and left < right and ruler.character_in(left) is some((start, end)) {
+    (anchor, head) = if from < to { (start, end) } else { (end, start) }
+  }
+
+  Selection { anchor, head, preferred_column: to }
 }
 
 // Returns where each selection's caret is, in one pass over the text.

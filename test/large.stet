@@ -35,6 +35,10 @@ fn try_each_motion(editor: Editor) {
 fn many_lines() {
   Console.print("A caret on each of {count} lines")
   var editor = Editor("{row}\n".repeat(count))
+  in_tabs = (Point { line: 0, column: 2 }, Point { line: count - 1, column: 1 })
+  tabs = timed(edit editor, "rectangle in tabs", :select(:rectangle(in_tabs.0, in_tabs.1)))
+  check("selecting tabs", tabs.selections.count(each => each.anchor == each.head + 1) == count)
+
   corners = (Point { line: 0, column: 8 }, Point { line: count - 1, column: 13 })
   _ = timed(edit editor, "rectangle", :select(:rectangle(corners.0, corners.1)))
   _ = timed(edit editor, "next match", :add_next_match)
