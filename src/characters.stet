@@ -97,11 +97,13 @@ pub fn beside(text: Str, at: Size, direction: Direction) -> Str? {
     is_piece(text, start, end) and character.bytes == text.bytes[start..end]
   }
 
-  first = first_boundary(text)
   character = match direction {
-    :backward if at == first => return none
+    :backward if at == first_boundary(text) => return none
     :backward if is_amid_flags(text, at) => text[at - 2 * flag_letter_size..at]
-    :backward => text[first + unicode.grapheme_start(text[first..], at - 1 - first)..at]
+    :backward => {
+      first = first_boundary(text)
+      text[first + unicode.grapheme_start(text[first..], at - 1 - first)..at]
+    }
     :forward => try unicode.graphemes(text[at..]).first()
   }
 
@@ -196,6 +198,9 @@ pub fn find_misplaced(text: Str, offsets: [Size]) -> Size? {
   for index, offset in sorted {
     invariant is_stop(text, known)
       and known == if index == 0 { mark_size(text) } else { sorted[index - 1] }
+
+    // The prover can find this by itself, but only in a long search.
+    invariant every done in 0..index { is_stop(text, sorted[done]) }
 
     if offset > text.size or round_up(text, known, offset) != offset { return offset }
     known = offset
