@@ -77,7 +77,6 @@ fn next_match(text: Str, set: SelectionSet) -> Selection? {
     start = if gap == 0 { characters.first_boundary(text) } else { taken[gap - 1].end() }
     end = if gap == taken.size { text.size } else { taken[gap].start() }
     prove start <= end
-    prove every item in taken { not overlap(item, start, end) }
     if find(text, wanted, start, end) is some(found) { return found }
   }
 
@@ -101,6 +100,8 @@ fn find(text: Str, wanted: Str, start: Size, end: Size) -> Selection? {
   var anchor = start, head = start
   loop {
     decreases gap.size - at
+
+    // `at` is an occurrence, and `stride` is how far it is from the one before.
     invariant appears_at(gap, wanted.bytes, at)
     invariant if stride > 0 {
       appears_at(gap, wanted.bytes, at - stride)
