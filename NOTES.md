@@ -5,7 +5,7 @@
 2. No character is deleted twice, and none is deleted unless it was selected or a caret deleted over it.
 3. If I apply the returned edits to my own copy of the text, I get the editor's text.
 4. A keystroke lands at every caret, once.
-5. A paste with exactly one line per caret is dealt out in order. Any other paste goes whole to each.
+5. A paste of text with exactly one line per caret is dealt out in order. Any other text goes whole to each.
 6. A caret that passes through short lines or tabs comes back to its column.
 7. A caret is never outside the text, inside a character, or between a CR and its LF.
 8. Copying, and then pasting the copied pieces straight back, leaves the text exactly as it was.
@@ -19,9 +19,9 @@
 - Up from the first line goes to the start of the text, and down from the last line to its end. No caret is added beyond those lines.
 - Moving up or down keeps the preferred column, and a rectangle sets it to the column where the drag ended. Typing, deleting and other motions forget it.
 - A column inside a tab or a wide character goes to its nearer side, or to its left side from the middle.
-- Control characters, a lone CR and a byte order mark take no columns. A lone CR doesn't end a line.
 - If that leaves a line of a rectangle with nothing selected, its leftmost character that fills a column between the edges is selected whole, facing the way of the drag. The left edge's column is between them, and the right edge's isn't. An invisible character counts as something selected, so columns 0 to 1 of an escape and a tab select just the escape.
 - A rectangle leaves out a line that's too short to reach it. But if it selects nothing on any line, as in a straight drag down, every line gets a caret.
+- Control characters, a lone CR and a byte order mark take no columns. A lone CR doesn't end a line.
 - Column 0, or any column left of it, is where `:line_start` goes. Any other column means the far side of an invisible character.
 - A point outside the text stands for the nearest line, and the nearest place in it.
 - A word is a run of letters, digits and underscores, with their accents, vowel signs and joining signs. Anything else ends it, even an apostrophe or a soft hyphen. A word motion passes blanks, and then one word or one run of symbols. A line break is a step of its own.

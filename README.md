@@ -29,7 +29,7 @@ demo/main.stet shows more, with the text after each step: `stet build demo/main.
 |-|-|
 | `:insert(text)` | Types at every caret, in place of what's selected. |
 | `:paste(text)` | Deals the lines out in order if there's exactly one for each caret. Otherwise each gets the whole text. |
-| `:paste_pieces(pieces)` | Gives each selection its own piece, line breaks and all, if there's exactly one for each. Otherwise it pastes the pieces' clipboard text, or nothing if they have none. |
+| `:paste_pieces(pieces)` | Gives each selection its own piece, line breaks and all, if there's exactly one for each. Otherwise it's a `:paste` of the pieces' clipboard text, or of "" if they have none. |
 | `:copy_selected`, `:cut_selected` | Returns each selection's text. A cut also deletes it. |
 | `:delete(motion)` | Deletes what each selection holds, and what each caret would move over. Backspace is `:delete(:left)`. |
 | `:move(motion)`, `:extend(motion)` | Moves every caret, or extends every selection as Shift does. |
@@ -73,7 +73,7 @@ A byte order mark at the very start of the text stays in the text and counts in 
 A command takes time roughly in proportion to the text and the carets. On one machine, a keystroke took 30 ms at 200,000 carets in 6 MB of text, and 70 ms at one caret in 100 MB, since an edit rebuilds the text. What's inserted counts once for each caret, and has no limit: 100 KB pasted whole at 5,000 carets made 500 MB of text, and took 1.4 GB of memory.
 
 ## What's proved
-These hold for every call that returns. The claims are on `Editor` and its methods in carets.stet.
+These hold for every call that returns. The claims are on `Editor` and its methods in carets.stet, and on the functions in src/ that those claims name.
 
 **Selections**
 - There's always at least one selection, and the selections are in order and never overlap, before an edit and after it.
@@ -86,7 +86,7 @@ These hold for every call that returns. The claims are on `Editor` and its metho
 - A command's edits never overlap, so no character is deleted twice. Applying them to the old text gives the editor's new text.
 - Typing, pasting and cutting replace each selection once, and edit nothing else. The other commands, apart from a delete, don't change the text.
 - A delete inserts nothing, and removes exactly what's selected and what each bare caret would move over by that motion.
-- With two or more carets, a paste with exactly one line for each is dealt out in order. Any other paste goes whole to each.
+- With two or more carets, a `:paste` with exactly one line for each is dealt out in order. Any other `:paste` goes whole to each.
 - Pasted pieces replace their selections exactly, if there's one for each. Any other number is pasted as their clipboard text is. How that text is put together is only tested.
 - A copy or a cut returns exactly the text of each selection. Pasting a copy's pieces straight back leaves the text as it was.
 
