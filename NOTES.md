@@ -1,5 +1,8 @@
 # Notes
 
+## Open questions about the spec
+- **May a caret select a word that holds passed-over text?** Here it may, since a caret selects its word "as today", and a word isn't a match. So if I drop "va" from `^va|lid|`, next match selects all of "valid". The alternative is to leave that caret bare.
+
 ## Rules that must always hold
 1. My selections are in order and never overlap. Those that collide merge before any edit, and merging neither drops nor adds selected text.
 2. No character is deleted twice, and none is deleted unless it was selected or a caret deleted over it.
@@ -11,6 +14,9 @@
 8. Copying, and then pasting the copied pieces straight back, leaves the text exactly as it was.
 9. A byte order mark that starts my text is never selected, deleted or moved.
 10. A rectangle never skips a line that has text in its columns.
+11. Once I've skipped or dropped some text, no match includes any of it until I take that back or the search ends.
+12. All matches selects exactly what pressing next match until nothing changes would.
+13. Take back puts me exactly where I was before that step.
 
 ## Other rules
 - Selections that hold text don't collide by touching, so both halves of "abab" can be selected as matches. A caret that touches a selection does.
@@ -25,8 +31,11 @@
 - Column 0, or any column left of it, is where `:line_start` goes. Any other column means the far side of an invisible character.
 - A point outside the text stands for the nearest line, and the nearest place in it.
 - A word is a run of letters, digits and underscores, with their accents, vowel signs and joining signs. Anything else ends it, even an apostrophe or a soft hyphen. A word motion passes blanks, and then one word or one run of symbols. A line break is a step of its own.
-- A match is exact, including its case, and may be part of a longer word. It never overlaps a selection or cuts a character in two. The search starts after the primary selection and wraps around, and if it finds nothing, nothing changes.
-- The primary selection is the farthest caret that was added above or below, the row where a drag ended, or the latest match.
+- A match is exact, including its case. It never overlaps a selection or cuts a character in two. Next match looks after the primary selection and wraps around, and if it finds nothing, nothing changes.
+- A search is an unbroken run of next match, all matches, skip, drop and take back. A copy doesn't end it, nor does a refused attempt to set the selections. Anything else does, even if nothing changes.
+- Once any caret has selected its word, even one that isn't the primary one, the search takes only matches with no character of a word directly before or after them. That goes for a match of symbols too. Until then, a match may be part of a longer word.
+- Dropping a bare caret passes over no text, so a later match may cover its place. A skip or a drop that leaves the only selection passes over nothing.
+- The primary selection is the farthest caret that was added above or below, the row where a drag ended, or the latest next match. All matches keeps it. If it's skipped or dropped and no new match takes its place, the one before it becomes primary, or the last if it was the first.
 - Text is inserted as it's given, with no change to its tabs or line breaks. An empty paste deletes what's selected.
 - A paste's final line break doesn't start another line, so "a\nb\n" is dealt out to two carets but goes whole to three. With a single caret nothing is dealt out, so a pasted line keeps its line break.
 - Pasted pieces replace the selections in order, exactly as given, if there's one for each. Any other number of them is an ordinary paste of their clipboard text, or an empty paste if they have none.
