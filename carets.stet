@@ -7,7 +7,7 @@ import ./src/characters
 import ./src/clipboard
 import ./src/columns
 import ./src/edits
-import ./src/matches
+import ./src/matches { Scope }
 import ./src/motions
 import ./src/regions
 import ./src/selections { SelectionSet }
@@ -57,11 +57,15 @@ pub type Command =
   | add(Region)
 
   // Also selects the next exact match of the primary selection that isn't selected yet, wrapping
-  // around at the end of the text. If the primary is only a caret, each caret selects its word.
+  // around at the end of the text. If the primary is only a caret, each caret selects its word,
+  // and the rest of the search takes only whole words.
   | add_next_match
 
   // Drops every selection but the primary one, as Escape does.
   | keep_primary
+
+// A search lasts until any other command is given, or the selections are set.
+fn Command.keeps_search(self) -> Bool { self is :add_next_match | :copy_selected }
 
 // What a command did.
 pub data Outcome {
@@ -96,7 +100,12 @@ InvalidSelections is Shown {
 }
 
 // A text, and one or more selections in it.
-pub type Editor { pub readonly text: Text, pub readonly tab_width: TabWidth, set: SelectionSet }
+pub type Editor {
+  pub readonly text: Text,
+  pub readonly tab_width: TabWidth,
+  set: SelectionSet,
+  scope: Scope = Scope {},
+}
   // Every command slices the text by these.
   claim selections.are_in(@set.items, @text)
 
@@ -128,7 +137,7 @@ pub fn Editor.caret_points(self) -> List<Point> {
 
 // Replaces the selections, as after a search or an undo. They may be in any order, and those that
 // collide are merged. `primary` is an index into `wanted`. If the text starts with a byte order
-// mark, offset 0 stands for the place after it.
+// mark, offset 0 stands for the place after it. This ends any search, unless it fails.
 pub fn Editor.set_selections(edit self, wanted: [Selection], primary: Size = 0)
     fails InvalidSelections {
   claim never panics except [characters.misread_line_break]
@@ -161,6 +170,7 @@ pub fn Editor.set_selections(edit self, wanted: [Selection], primary: Size = 0)
   offsets = placed.flat_map(selection => [selection.anchor, selection.head])
   if characters.find_misplaced(@text, offsets) is some(offset) { fail :misplaced(offset) }
   @set = SelectionSet(placed, primary)
+  @scope = Scope {}
 }
 
 // Moves each end of the selection that's at offset 0 to `start`.
@@ -265,6 +275,8 @@ pub fn Editor.apply(edit self, command: Command) -> ignorable Outcome {
     :move(_) | :extend(_) => true
   }
 
+  if not command.keeps_search() { @scope = Scope {} }
+
   var changes = List<Edit>(), copied = List<Text>()
   match command {
     :insert(typed) => changes = @insert(typed)
@@ -285,7 +297,7 @@ pub fn Editor.apply(edit self, command: Command) -> ignorable Outcome {
       added = regions.selections_in(@text, @tab_width, region)
       @set.add(added.items, added.primary)
     }
-    :add_next_match => matches.add_next(@text, edit @set)
+    :add_next_match => matches.add_next(@text, edit @set, edit @scope)
     :keep_primary => @set = SelectionSet([@set.items[@set.primary]], 0)
   }
 

@@ -5,6 +5,12 @@ import ./occurrences
 import ./selections { Selection, SelectionSet, are_apart, are_in, holds }
 import ./words
 
+// What a search has learned about which matches are wanted.
+pub data Scope {
+  // True once a caret has selected its word.
+  is_whole_words: Bool = false,
+}
+
 // Says that `found` has the same text as the primary selection, and that none of it is selected
 // yet.
 spec fn is_match(text: [u8], set: SelectionSet, found: Selection) -> Bool {
@@ -46,20 +52,28 @@ pub spec fn has_added_next(text: [u8], before: SelectionSet, after: SelectionSet
   }
 }
 
-pub fn add_next(text: Str, edit set: SelectionSet) {
+pub fn add_next(text: Str, edit set: SelectionSet, edit scope: Scope) {
   proved require are_in(set.items, text)
 
   claim are_in(set.items, text) and has_added_next(text, old set, set)
   claim every selection in (old set).items { holds(set.items, selection) }
 
   if set.items[set.primary].is_empty() {
-    set = with_words_selected(text, set)
-  } else if next_match(text, set) is some(found) {
+    select_words(text, edit set, edit scope)
+  } else if next_match(text, set, scope) is some(found) {
     set.add([found], 0)
   }
 }
 
-fn next_match(text: Str, set: SelectionSet) -> Selection? {
+fn select_words(text: Str, edit set: SelectionSet, edit scope: Scope) {
+  proved require are_in(set.items, text)
+
+  widened = with_words_selected(text, set)
+  if widened.items != set.items { scope.is_whole_words = true }
+  set = widened
+}
+
+fn next_match(text: Str, set: SelectionSet, scope: Scope) -> Selection? {
   proved require are_in(set.items, text) and not set.items[set.primary].is_empty()
 
   claim if result is some(found) { is_match(text, set, found) }
@@ -77,14 +91,14 @@ fn next_match(text: Str, set: SelectionSet) -> Selection? {
     start = if gap == 0 { characters.first_boundary(text) } else { taken[gap - 1].end() }
     end = if gap == taken.size { text.size } else { taken[gap].start() }
     prove start <= end
-    if find(text, wanted, start, end) is some(found) { return found }
+    if find(text, wanted, scope.is_whole_words, start, end) is some(found) { return found }
   }
 
   none
 }
 
 // Returns the first match between two boundaries that doesn't cut a character in two.
-fn find(text: Str, wanted: Str, start: Size, end: Size) -> Selection? {
+fn find(text: Str, wanted: Str, is_whole_words: Bool, start: Size, end: Size) -> Selection? {
   proved require not wanted.is_empty() and is_stop(text, start)
 
   claim if result is some(found) {
@@ -110,7 +124,11 @@ fn find(text: Str, wanted: Str, start: Size, end: Size) -> Selection? {
 
     anchor = characters.round_up(text, anchor, start + at)
     head = characters.round_up(text, head, start + at + wanted.size)
-    if anchor == start + at and head == anchor + wanted.size { return Selection { anchor, head } }
+    is_uncut = anchor == start + at and head == anchor + wanted.size
+    if is_uncut and (not is_whole_words or words.stands_alone(text, anchor, head)) {
+      return Selection { anchor, head }
+    }
+
     next = try occurrences.after(gap, wanted, at, stride)
     (at, stride) = (next, next - at)
   }

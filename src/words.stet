@@ -85,3 +85,16 @@ pub fn around(text: Str, at: Size) -> Selection? {
 
   if word.is_empty() { none } else { word }
 }
+
+// Says whether no character of a word is directly before `start` or directly after `end`.
+pub fn stands_alone(text: Str, start: Size, end: Size) -> Bool {
+  proved require is_stop(text, start) and is_stop(text, end)
+
+  not is_beside_word(text, start, :backward) and not is_beside_word(text, end, :forward)
+}
+
+fn is_beside_word(text: Str, at: Size, direction: Direction) -> Bool {
+  proved require is_stop(text, at)
+
+  characters.beside(text, at, direction) is some(character) and kind_of(character) == :word
+}

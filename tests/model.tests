@@ -14,6 +14,7 @@ pub data Model {
   primary: Size = 0,
   edits: List<Edit> = [],
   copied: List<Text> = [],
+  is_whole_words: Bool = false,
 }
 
 pub fn Model.new(text: Str, tab_width: Int = 4) -> Model {
@@ -30,6 +31,7 @@ pub fn Model.set_selections(edit self, wanted: [Selection], primary: Size) {
   }
 
   @settle(placed, primary)
+  @end_search()
 }
 
 pub fn Model.apply(edit self, command: Command) {
@@ -38,6 +40,8 @@ pub fn Model.apply(edit self, command: Command) {
   if command is :copy_selected | :cut_selected {
     @copied = @selections.map(each => copy @text[low(each)..high(each)])
   }
+
+  if command is not :add_next_match | :copy_selected { @end_search() }
 
   match command {
     :insert(typed) => @replace([typed])
@@ -290,15 +294,30 @@ fn Model.row_ends(self, line: Int, from: Int, to: Int) -> (Size, Size) {
   (anchor, head)
 }
 
+fn Model.end_search(edit self) { @is_whole_words = false }
+
+fn Model.select_words(edit self) {
+  if @selections.any(each => is_caret(each) and not is_caret(@widened(each))) {
+    @is_whole_words = true
+  }
+
+  @settle(@selections.map(each => @widened(each)))
+}
+
+fn Model.is_whole_word(self, found: Selection) -> Bool {
+  run_of(@before(low(found)), :word) == 0 and run_of(@after(high(found)), :word) == 0
+}
+
 fn Model.add_next_match(edit self) {
   primary = @selections[@primary]
-  if is_caret(primary) { return @settle(@selections.map(each => @widened(each))) }
+  if is_caret(primary) { return @select_words() }
   wanted = @text[low(primary)..high(primary)]
   offsets = @stops().map(stop => stop.offset)
   free = offsets
     .filter(at => @text[at..].starts_with(wanted) and offsets.has(at + wanted.size))
     .map(at => Selection { anchor: at, head: at + wanted.size })
     .filter(found => not @selections.any(each => overlap(each, found)))
+    .filter(found => not @is_whole_words or @is_whole_word(found))
   next = free.first_where(found => found.anchor >= high(primary)) else free.first() else return
   @settle(@selections + [next], @selections.size)
 }

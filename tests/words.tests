@@ -17,6 +17,12 @@ test "a word with vowel signs or joining signs is replaced whole, at each match"
   expect after("|{word} {word}", [:add_next_match, :add_next_match, :insert("x")]) == "x| x|"
 }
 
+test "part of a word with vowel signs or joining signs isn't a whole word" {
+  word = words[each(0..words.size)]
+  text = each("x{word}", "{word}x")
+  expect after("|x {text} x", [:add_next_match, :add_next_match]) == "^x| {text} ^x|"
+}
+
 // Says what a word is made of, with no regard to how the code points are grouped or ordered.
 fn belongs_in_word(c: Char) -> Bool {
   label = unicode.category(c).label

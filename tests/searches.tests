@@ -1,0 +1,43 @@
+// What a search remembers, and what ends it.
+
+import carets { Command, Point, Region, Selection }
+import ./pictures { after, editor_of, picture_of }
+
+const next = Command.add_next_match
+
+test "from a caret, a search takes only whole words, even after a copy" {
+  var editor = editor_of("i|d valid id_2 (id) idé")
+  for command in [next, :copy_selected, next, next] { editor.apply(command) }
+  expect picture_of(editor) == "^id| valid id_2 (^id|) idé"
+  editor.apply(:insert("key"))
+  expect picture_of(editor) == "key| valid id_2 (key|) idé"
+}
+
+test "a whole word may be beside a mark, a line break or an end of the text" {
+  expect after("\u{feff}id\r\n|id\nid", [next, next, next]) == "\u{feff}^id|\r\n^id|\n^id|"
+}
+
+test "extending ends the search for whole words" {
+  expect after("|id valid id", [next, :extend(:left), :extend(:right), next]) == "^id| val^id| id"
+}
+
+test "a command ends the search even if it changes nothing" {
+  line = Region.range(Point { line: 0, column: 0 }, Point { line: 0, column: 2 })
+  command = each(Command.keep_primary, :add_above, :add_below, :select(line), :add(line))
+  expect after("|id valid id", [next, command, next]) == "^id| val^id| id"
+}
+
+test "setting the selections ends the search, unless it's refused" {
+  var editor = editor_of("|id valid id")
+  editor.apply(next)
+
+  var reset = copy editor
+  reset.set_selections(editor.selections())
+  reset.apply(next)
+  expect picture_of(reset) == "^id| val^id| id"
+
+  expect editor.set_selections([Selection.caret(99)]) fails :misplaced(99)
+  expect editor.set_selections([]) fails :no_primary
+  editor.apply(next)
+  expect picture_of(editor) == "^id| valid ^id|"
+}
