@@ -61,11 +61,16 @@ pub type Command =
   // and the rest of the search takes only whole words.
   | add_next_match
 
+  // Adds all that `add_next_match` would if it were repeated, but keeps the primary selection.
+  | add_all_matches
+
   // Drops every selection but the primary one, as Escape does.
   | keep_primary
 
 // A search lasts until any other command is given, or the selections are set.
-fn Command.keeps_search(self) -> Bool { self is :add_next_match | :copy_selected }
+fn Command.keeps_search(self) -> Bool {
+  self is :add_next_match | :add_all_matches | :copy_selected
+}
 
 // What a command did.
 pub data Outcome {
@@ -256,7 +261,7 @@ pub fn Editor.apply(edit self, command: Command) -> ignorable Outcome {
   }
 
   // No selection is lost by adding others.
-  claim if command is :add_above | :add_below | :add(_) | :add_next_match {
+  claim if command is :add_above | :add_below | :add(_) | :add_next_match | :add_all_matches {
     every selection in before { selections.holds(result.selections, selection) }
   }
 
@@ -272,7 +277,7 @@ pub fn Editor.apply(edit self, command: Command) -> ignorable Outcome {
     :add_next_match => matches.has_added_next(@text, old @set, @set)
     :keep_primary => result.selections == [before[(old self).primary()]]
     :insert(_) | :paste(_) | :paste_pieces(_) | :cut_selected | :delete(_) => true
-    :move(_) | :extend(_) => true
+    :move(_) | :extend(_) | :add_all_matches => true
   }
 
   if not command.keeps_search() { @scope = Scope {} }
@@ -298,6 +303,7 @@ pub fn Editor.apply(edit self, command: Command) -> ignorable Outcome {
       @set.add(added.items, added.primary)
     }
     :add_next_match => matches.add_next(@text, edit @set, edit @scope)
+    :add_all_matches => matches.add_all(@text, edit @set, edit @scope)
     :keep_primary => @set = SelectionSet([@set.items[@set.primary]], 0)
   }
 

@@ -1,4 +1,4 @@
-// Selects the next occurrence of the selected text.
+// Selects other occurrences of the selected text.
 
 import ./characters { is_stop, is_within_line }
 import ./occurrences
@@ -65,6 +65,14 @@ pub fn add_next(text: Str, edit set: SelectionSet, edit scope: Scope) {
   }
 }
 
+pub fn add_all(text: Str, edit set: SelectionSet, edit scope: Scope) {
+  proved require are_in(set.items, text)
+
+  if set.items[set.primary].is_empty() { select_words(text, edit set, edit scope) }
+  if set.items[set.primary].is_empty() { return }
+  set = SelectionSet(set.items + all_matches(text, set, scope), set.primary)
+}
+
 fn select_words(text: Str, edit set: SelectionSet, edit scope: Scope) {
   proved require are_in(set.items, text)
 
@@ -81,20 +89,55 @@ fn next_match(text: Str, set: SelectionSet, scope: Scope) -> Selection? {
   primary = set.items[set.primary]
   wanted = text[primary.start()..primary.end()]
 
-  // Only the gaps between selections are searched, so a match never overlaps one. The search
-  // starts after the primary selection, and wraps around to end before it.
-  taken = set.items.filter(item => not item.is_empty())
-  prove are_apart(taken) and are_in(taken, text)
+  // The search starts after the primary selection, and wraps around to end before it.
+  taken = taken_in(text, set)
   first = taken.count(item => item.start() < primary.end())
   for step in 0..taken.size + 1 {
-    gap = (first + step) % (taken.size + 1)
-    start = if gap == 0 { characters.first_boundary(text) } else { taken[gap - 1].end() }
-    end = if gap == taken.size { text.size } else { taken[gap].start() }
-    prove start <= end
+    (start, end) = gap_before(text, taken, (first + step) % (taken.size + 1))
     if find(text, wanted, scope.is_whole_words, start, end) is some(found) { return found }
   }
 
   none
+}
+
+// Next match takes a gap's first match, and then goes on from the end of that one. So whichever
+// gap it starts in, it ends up with these.
+fn all_matches(text: Str, set: SelectionSet, scope: Scope) -> List<Selection> {
+  proved require are_in(set.items, text) and not set.items[set.primary].is_empty()
+
+  primary = set.items[set.primary]
+  wanted = text[primary.start()..primary.end()]
+  taken = taken_in(text, set)
+  var all = List<Selection>()
+  for gap in 0..taken.size + 1 {
+    (start, end) = gap_before(text, taken, gap)
+    var from = start
+    while find(text, wanted, scope.is_whole_words, from, end) is some(found) {
+      decreases end - from
+
+      all.push(found)
+      from = found.head
+    }
+  }
+
+  all
+}
+
+// Returns the text that no match may overlap. Only the gaps in it are searched.
+fn taken_in(text: Str, set: SelectionSet) -> List<Selection> {
+  proved require are_in(set.items, text)
+
+  claim are_apart(result) and are_in(result, text)
+
+  set.items.filter(item => not item.is_empty())
+}
+
+// Returns the start and the end of the gap before `taken[index]`, or of the one after them all.
+fn gap_before(text: Str, taken: [Selection], index: Size) -> (Size, Size) {
+  require index <= taken.size
+
+  start = if index == 0 { characters.first_boundary(text) } else { taken[index - 1].end() }
+  (start, if index == taken.size { text.size } else { taken[index].start() })
 }
 
 // Returns the first match between two boundaries that doesn't cut a character in two.

@@ -41,7 +41,7 @@ pub fn Model.apply(edit self, command: Command) {
     @copied = @selections.map(each => copy @text[low(each)..high(each)])
   }
 
-  if command is not :add_next_match | :copy_selected { @end_search() }
+  if command is not :add_next_match | :add_all_matches | :copy_selected { @end_search() }
 
   match command {
     :insert(typed) => @replace([typed])
@@ -61,6 +61,7 @@ pub fn Model.apply(edit self, command: Command) {
     :select(region) => @select(region, [])
     :add(region) => @select(region, copy @selections)
     :add_next_match => @add_next_match()
+    :add_all_matches => @add_all_matches()
     :keep_primary => @settle([@selections[@primary]], 0)
   }
 }
@@ -320,6 +321,18 @@ fn Model.add_next_match(edit self) {
     .filter(found => not @is_whole_words or @is_whole_word(found))
   next = free.first_where(found => found.anchor >= high(primary)) else free.first() else return
   @settle(@selections + [next], @selections.size)
+}
+
+fn Model.add_all_matches(edit self) {
+  if is_caret(@selections[@primary]) { @select_words() }
+  primary = @selections[@primary]
+  loop {
+    before = copy @selections
+    @add_next_match()
+    if @selections == before { break }
+  }
+
+  @primary = @selections.find(primary) else panic("the primary was lost")
 }
 
 fn Model.widened(self, selection: Selection) -> Selection {

@@ -1,9 +1,21 @@
 // What a search remembers, and what ends it.
 
-import carets { Command, Point, Region, Selection }
+import carets { Command, Editor, Point, Region, Selection }
 import ./pictures { after, editor_of, picture_of }
 
 const next = Command.add_next_match
+const all = Command.add_all_matches
+
+// Gives the commands, and returns the picture and the index of the primary selection.
+fn press(edit editor: Editor, commands: [Command]) -> (Text, Size) {
+  for command in commands { editor.apply(command) }
+  (picture_of(editor), editor.primary())
+}
+
+fn pressed(picture: Str, commands: [Command]) -> (Text, Size) {
+  var editor = editor_of(picture)
+  press(edit editor, commands)
+}
 
 test "from a caret, a search takes only whole words, even after a copy" {
   var editor = editor_of("i|d valid id_2 (id) idé")
@@ -40,4 +52,14 @@ test "setting the selections ends the search, unless it's refused" {
   expect editor.set_selections([]) fails :no_primary
   editor.apply(next)
   expect picture_of(editor) == "^id| valid ^id|"
+}
+
+test "all matches keeps the primary selection" {
+  expect pressed("n + len(|n)\n\tn2 = n", [all]) == ("^n| + len(^n|)\n\tn2 = ^n|", 1)
+  expect pressed("aaa^aa|aa", [all]) == ("^aa|a^aa|^aa|", 1)
+  expect pressed("a|b ab «ab» ab", [all]) == ("^ab| ^ab| «ab» ^ab|", 2)
+}
+
+test "all matches only selects words if the primary caret has none" {
+  expect pressed("|a a + | a", [all]) == ("^a| a + | a", 1)
 }

@@ -57,7 +57,7 @@ fn region_of(edit rng: random.Rng) -> Region {
 // Commands that add carets are favored, and so are short motions, or few carets would survive.
 fn command_of(edit rng: random.Rng, carets: Size) -> Command {
   motion = Motion.all[rng.below(if rng.below(3) == 0 { Motion.all.size } else { 4 })]
-  match rng.below(26) {
+  match rng.below(27) {
     0 | 1 => :insert(text_of(edit rng, rng.below(3)))
     2 => :paste(text_of(edit rng, rng.below(5)))
     3 => :paste(List.filled_by(carets, _ => text_of(edit rng, rng.below(2))).join("\n"))
@@ -73,7 +73,15 @@ fn command_of(edit rng: random.Rng, carets: Size) -> Command {
     20..=22 => :add_next_match
     23 => :paste_pieces(List.filled_by(carets, _ => text_of(edit rng, rng.below(3))))
     24 => :paste_pieces(List.filled_by(rng.below(4), _ => text_of(edit rng, rng.below(3))))
+    25 => search_command_of(edit rng)
     else => :keep_primary
+  }
+}
+
+fn search_command_of(edit rng: random.Rng) -> Command {
+  match rng.below(4) {
+    0 => :add_all_matches
+    else => :add_next_match
   }
 }
 
@@ -134,17 +142,20 @@ test "the editor agrees with the model" (seed: u64) {
   }
 }
 
-test "it agrees from any selections that are set, with any preferred columns" (seed: u64) {
-  var rng = random.new(seed)
-  text = document_of(edit rng, rng.below(40))
+fn selections_of(edit rng: random.Rng, text: Str) -> List<Selection> {
   boundaries = boundaries_of(text)
-  wanted = List.filled_by(1 + rng.below(8), _ => {
+  List.filled_by(1 + rng.below(8), _ => {
     at = rng.below(boundaries.size)
     other = (at + rng.below(2) * (rng.below(7) - 3)).clamp(0, boundaries.size - 1)
     preferred_column = if rng.below(2) == 0 { some(rng.below(12) - 1) } else { none }
     Selection { anchor: boundaries[other], head: boundaries[at], preferred_column }
   })
+}
 
+test "it agrees from any selections that are set, with any preferred columns" (seed: u64) {
+  var rng = random.new(seed)
+  text = document_of(edit rng, rng.below(40))
+  wanted = selections_of(edit rng, text)
   primary = rng.below(wanted.size)
   var editor = Editor(text), model = Model(text)
   editor.set_selections(wanted, primary)
@@ -218,6 +229,37 @@ test "it agrees on the next match in a text that repeats" (seed: u64) {
   var editor = Editor(text), model = Model { text, tab_width: 4, selections: wanted }
   editor.set_selections(wanted)
   for _ in 0..4 { apply_to_both(edit editor, edit model, :add_next_match) }
+}
+
+// A text of a few pieces that repeat, so that most selections have matches.
+fn repetitive_document_of(edit rng: random.Rng) -> Text {
+  pieces = List.filled_by(3, _ => text_of(edit rng, 1)) + ["a", " "]
+  document_of(edit rng, 0) + List.filled_by(30, _ => copy pieces[rng.below(pieces.size)]).join("")
+}
+
+fn check_all_matches(editor: Editor) {
+  var at_once = copy editor, one_by_one = copy editor
+  loop {
+    before = copy one_by_one.selections()
+    if one_by_one.apply(:add_next_match).selections == before { break }
+  }
+
+  expect at_once.apply(:add_all_matches).selections == one_by_one.selections()
+}
+
+// The sessions above seldom go far without ending a search.
+test "it agrees all through a long search" (seed: u64) {
+  var rng = random.new(seed)
+  text = repetitive_document_of(edit rng)
+  wanted = selections_of(edit rng, text)
+  var editor = Editor(text), model = Model(text)
+  editor.set_selections(wanted)
+  model.set_selections(wanted, 0)
+  for _ in 0..20 {
+    command = if rng.below(12) == 0 { command_of(edit rng, 1) } else { search_command_of(edit rng) }
+    apply_to_both(edit editor, edit model, command)
+    check_all_matches(editor)
+  }
 }
 
 // Each insert is made at every caret, so long ones, or many of them, grow the text to megabytes.
