@@ -1,4 +1,4 @@
-// Selects other occurrences of the selected text.
+// Selects other occurrences of the selected text, and passes over those that aren't wanted.
 
 import ./characters { is_stop, is_within_line }
 import ./occurrences
@@ -9,6 +9,9 @@ import ./words
 pub data Scope {
   // True once a caret has selected its word.
   is_whole_words: Bool = false,
+
+  // The text that was skipped or dropped, oldest first. None of these is a bare caret.
+  passed_over: List<Selection> = [],
 }
 
 // Says that `found` has the same text as the primary selection, and that none of it is selected
@@ -73,6 +76,23 @@ pub fn add_all(text: Str, edit set: SelectionSet, edit scope: Scope) {
   set = SelectionSet(set.items + all_matches(text, set, scope), set.primary)
 }
 
+// Removes the selection that the offset is in or at an end of, or the later of two that touch
+// there.
+pub fn drop_at(at: Size, edit set: SelectionSet, edit scope: Scope) {
+  if set.items.find_last_where(item => item.start() <= at <= item.end()) is some(index) {
+    pass_over(index, edit set, edit scope)
+  }
+}
+
+// Removes a selection, unless it's the only one, and keeps later matches out of its text.
+fn pass_over(index: Size, edit set: SelectionSet, edit scope: Scope) {
+  require index < set.items.size
+
+  if set.items.size == 1 { return }
+  if not set.items[index].is_empty() { scope.passed_over.push(set.items[index]) }
+  set.remove(index)
+}
+
 fn select_words(text: Str, edit set: SelectionSet, edit scope: Scope) {
   proved require are_in(set.items, text)
 
@@ -90,7 +110,7 @@ fn next_match(text: Str, set: SelectionSet, scope: Scope) -> Selection? {
   wanted = text[primary.start()..primary.end()]
 
   // The search starts after the primary selection, and wraps around to end before it.
-  taken = taken_in(text, set)
+  taken = taken_in(text, set, scope)
   first = taken.count(item => item.start() < primary.end())
   for step in 0..taken.size + 1 {
     (start, end) = gap_before(text, taken, (first + step) % (taken.size + 1))
@@ -107,7 +127,7 @@ fn all_matches(text: Str, set: SelectionSet, scope: Scope) -> List<Selection> {
 
   primary = set.items[set.primary]
   wanted = text[primary.start()..primary.end()]
-  taken = taken_in(text, set)
+  taken = taken_in(text, set, scope)
   var all = List<Selection>()
   for gap in 0..taken.size + 1 {
     (start, end) = gap_before(text, taken, gap)
@@ -124,12 +144,16 @@ fn all_matches(text: Str, set: SelectionSet, scope: Scope) -> List<Selection> {
 }
 
 // Returns the text that no match may overlap. Only the gaps in it are searched.
-fn taken_in(text: Str, set: SelectionSet) -> List<Selection> {
+fn taken_in(text: Str, set: SelectionSet, scope: Scope) -> List<Selection> {
   proved require are_in(set.items, text)
 
   claim are_apart(result) and are_in(result, text)
 
-  set.items.filter(item => not item.is_empty())
+  selected = set.items.filter(item => not item.is_empty())
+  if scope.passed_over.is_empty() { return selected }
+
+  // These can overlap, since a caret may have selected a word that was partly passed over.
+  SelectionSet(selected + scope.passed_over, 0).items
 }
 
 // Returns the start and the end of the gap before `taken[index]`, or of the one after them all.

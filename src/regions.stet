@@ -43,7 +43,8 @@ pub fn selections_in(text: Str, tab_width: TabWidth, region: Region) -> Selectio
   }
 }
 
-fn offset_at(text: Str, tab_width: TabWidth, point: Point) -> Size {
+// Returns the place that a click on the point gives.
+pub fn offset_at(text: Str, tab_width: TabWidth, point: Point) -> Size {
   var ruler = Ruler(text, lines.nearest(text, point.line), tab_width)
   ruler.offset_at(point.column)
 }

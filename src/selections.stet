@@ -150,6 +150,16 @@ pub fn SelectionSet.add(edit self, added: [Selection], primary: Size) {
   self = SelectionSet(@items + added, newest)
 }
 
+// If the primary selection is removed, the one before it takes over, or the last if it was first.
+pub fn SelectionSet.remove(edit self, index: Size) {
+  require index < @items.size and @items.size > 1
+
+  _ = @items.remove(index)
+  if index <= @primary {
+    @primary = if @primary == 0 { @items.size - 1 } else { @primary - 1 }
+  }
+}
+
 fn merge_sorted(selections: [Selection]) -> List<Selection> {
   proved require every later in 0..selections.size {
     every earlier in 0..later { selections[earlier].start() <= selections[later].start() }

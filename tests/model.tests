@@ -15,6 +15,7 @@ pub data Model {
   edits: List<Edit> = [],
   copied: List<Text> = [],
   is_whole_words: Bool = false,
+  passed_over: List<Selection> = [],
 }
 
 pub fn Model.new(text: Str, tab_width: Int = 4) -> Model {
@@ -41,7 +42,7 @@ pub fn Model.apply(edit self, command: Command) {
     @copied = @selections.map(each => copy @text[low(each)..high(each)])
   }
 
-  if command is not :add_next_match | :add_all_matches | :copy_selected { @end_search() }
+  if command is not :add_next_match | :add_all_matches | :drop(_) | :copy_selected { @end_search() }
 
   match command {
     :insert(typed) => @replace([typed])
@@ -62,6 +63,7 @@ pub fn Model.apply(edit self, command: Command) {
     :add(region) => @select(region, copy @selections)
     :add_next_match => @add_next_match()
     :add_all_matches => @add_all_matches()
+    :drop(point) => @drop_at(@offset_at(point.line, point.column))
     :keep_primary => @settle([@selections[@primary]], 0)
   }
 }
@@ -295,7 +297,10 @@ fn Model.row_ends(self, line: Int, from: Int, to: Int) -> (Size, Size) {
   (anchor, head)
 }
 
-fn Model.end_search(edit self) { @is_whole_words = false }
+fn Model.end_search(edit self) {
+  @is_whole_words = false
+  @passed_over = []
+}
 
 fn Model.select_words(edit self) {
   if @selections.any(each => is_caret(each) and not is_caret(@widened(each))) {
@@ -317,7 +322,7 @@ fn Model.add_next_match(edit self) {
   free = offsets
     .filter(at => @text[at..].starts_with(wanted) and offsets.has(at + wanted.size))
     .map(at => Selection { anchor: at, head: at + wanted.size })
-    .filter(found => not @selections.any(each => overlap(each, found)))
+    .filter(found => not (@selections + @passed_over).any(each => overlap(each, found)))
     .filter(found => not @is_whole_words or @is_whole_word(found))
   next = free.first_where(found => found.anchor >= high(primary)) else free.first() else return
   @settle(@selections + [next], @selections.size)
@@ -333,6 +338,23 @@ fn Model.add_all_matches(edit self) {
   }
 
   @primary = @selections.find(primary) else panic("the primary was lost")
+}
+
+fn Model.drop_at(edit self, at: Size) {
+  there = @selections.filter(each => is_inside(caret(at), each))
+  if there.last() is some(later) { @pass_over(later) }
+}
+
+fn Model.pass_over(edit self, dropped: Selection) {
+  others = @selections.filter(each => each != dropped)
+  last = others.last() else return
+  var primary = @selections[@primary]
+  if primary == dropped {
+    primary = others.last_where(each => low(each) < low(dropped)) else last
+  }
+
+  @passed_over.push(dropped)
+  @settle(others, others.find(primary))
 }
 
 fn Model.widened(self, selection: Selection) -> Selection {

@@ -6,6 +6,8 @@ import ./pictures { after, editor_of, picture_of }
 const next = Command.add_next_match
 const all = Command.add_all_matches
 
+fn drop(line: Int, column: Int) -> Command { :drop(Point { line, column }) }
+
 // Gives the commands, and returns the picture and the index of the primary selection.
 fn press(edit editor: Editor, commands: [Command]) -> (Text, Size) {
   for command in commands { editor.apply(command) }
@@ -62,4 +64,46 @@ test "all matches keeps the primary selection" {
 
 test "all matches only selects words if the primary caret has none" {
   expect pressed("|a a + | a", [all]) == ("^a| a + | a", 1)
+}
+
+test "a dropped match stays out of the search" {
+  var editor = editor_of("|id = 1\n\t// id\nf(id)")
+  expect press(edit editor, [all, drop(1, 8), all]) == ("^id| = 1\n\t// id\nf(^id|)", 0)
+  expect press(edit editor, [:insert("n")]) == ("n| = 1\n\t// id\nf(n|)", 0)
+}
+
+test "a drop takes the later of two that touch, but never the only selection" {
+  expect pressed("^ab|^ab|", [drop(0, 2)]) == ("^ab|ab", 0)
+  expect pressed("^ab|^ab|", [drop(0, 2), drop(0, 1)]) == ("^ab|ab", 0)
+  expect pressed("^ab| ab", [drop(0, 1), next, drop(0, 9), next]) == ("^ab| ab", 0)
+}
+
+test "a drop takes a bare caret only at its own place" {
+  expect pressed("|a\n|b\n|c", [drop(2, 0)]) == ("|a\n|b\nc", 1)
+  expect pressed("|a\n|b\n|c", [drop(2, 0), drop(0, 1)]) == ("|a\n|b\nc", 1)
+}
+
+test "the primary selection stays if another is dropped, and otherwise goes to the one before" {
+  expect pressed("x ^x| x", [all, drop(0, 0)]) == ("x ^x| ^x|", 0)
+  expect pressed("x ^x| x", [all, drop(0, 5)]) == ("^x| ^x| x", 1)
+  expect pressed("x ^x| x", [all, drop(0, 3)]) == ("^x| x ^x|", 0)
+  expect pressed("^x| x x", [all, drop(0, 1)]) == ("x ^x| ^x|", 1)
+}
+
+test "no match overlaps even part of dropped text, until the search ends" {
+  expect pressed("a^b| ab ^ab|", [drop(0, 1), all]) == ("ab ^ab| ^ab|", 1)
+  expect pressed("a^b| ab ^ab|", [drop(0, 1), :keep_primary, all]) == ("^ab| ^ab| ^ab|", 2)
+}
+
+test "dropping a bare caret passes over no text" {
+  expect pressed("a|b ^ab|", [drop(0, 1), next]) == ("^ab| ^ab|", 0)
+}
+
+test "a caret selects its whole word, even if part of that was dropped" {
+  expect pressed("^va|lid| valid", [drop(0, 0), all]) == ("^valid| ^valid|", 0)
+}
+
+test "any caret that selects a word starts the search for whole words" {
+  expect pressed("|id valid id + |", [next, drop(0, 99), all]) == ("^id| valid ^id| + ", 0)
+  expect pressed("^id| valid id + |", [next, drop(0, 99), all]) == ("^id| val^id| ^id| + ", 0)
 }

@@ -79,8 +79,9 @@ fn command_of(edit rng: random.Rng, carets: Size) -> Command {
 }
 
 fn search_command_of(edit rng: random.Rng) -> Command {
-  match rng.below(4) {
+  match rng.below(6) {
     0 => :add_all_matches
+    1 | 2 => :drop(Point { line: rng.below(3) * rng.below(3), column: rng.below(24) - 1 })
     else => :add_next_match
   }
 }
