@@ -64,6 +64,10 @@ pub type Command =
   // Adds all that `add_next_match` would if it were repeated, but keeps the primary selection.
   | add_all_matches
 
+  // Does what `add_next_match` does, and then drops the selection that was primary, even if there
+  // was no next match. If that was only a caret, nothing is dropped.
+  | skip_match
+
   // Removes the selection or bare caret that's where a click on the point would be, unless it's the
   // only one. Of two that touch there, the later one goes. No later match in the search overlaps
   // it.
@@ -74,7 +78,7 @@ pub type Command =
 
 // A search lasts until any other command is given, or the selections are set.
 fn Command.keeps_search(self) -> Bool {
-  self is :add_next_match | :add_all_matches | :drop(_) | :copy_selected
+  self is :add_next_match | :add_all_matches | :skip_match | :drop(_) | :copy_selected
 }
 
 // What a command did.
@@ -282,7 +286,7 @@ pub fn Editor.apply(edit self, command: Command) -> ignorable Outcome {
     :add_next_match => matches.has_added_next(@text, old @set, @set)
     :keep_primary => result.selections == [before[(old self).primary()]]
     :insert(_) | :paste(_) | :paste_pieces(_) | :cut_selected | :delete(_) => true
-    :move(_) | :extend(_) | :add_all_matches | :drop(_) => true
+    :move(_) | :extend(_) | :add_all_matches | :skip_match | :drop(_) => true
   }
 
   if not command.keeps_search() { @scope = Scope {} }
@@ -309,6 +313,7 @@ pub fn Editor.apply(edit self, command: Command) -> ignorable Outcome {
     }
     :add_next_match => matches.add_next(@text, edit @set, edit @scope)
     :add_all_matches => matches.add_all(@text, edit @set, edit @scope)
+    :skip_match => matches.skip(@text, edit @set, edit @scope)
     :drop(point) =>
       matches.drop_at(regions.offset_at(@text, @tab_width, point), edit @set, edit @scope)
     :keep_primary => @set = SelectionSet([@set.items[@set.primary]], 0)

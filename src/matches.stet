@@ -76,6 +76,14 @@ pub fn add_all(text: Str, edit set: SelectionSet, edit scope: Scope) {
   set = SelectionSet(set.items + all_matches(text, set, scope), set.primary)
 }
 
+pub fn skip(text: Str, edit set: SelectionSet, edit scope: Scope) {
+  proved require are_in(set.items, text)
+
+  skipped = set.items[set.primary]
+  add_next(text, edit set, edit scope)
+  if not skipped.is_empty() { drop_at(skipped.start(), edit set, edit scope) }
+}
+
 // Removes the selection that the offset is in or at an end of, or the later of two that touch
 // there.
 pub fn drop_at(at: Size, edit set: SelectionSet, edit scope: Scope) {

@@ -42,7 +42,9 @@ pub fn Model.apply(edit self, command: Command) {
     @copied = @selections.map(each => copy @text[low(each)..high(each)])
   }
 
-  if command is not :add_next_match | :add_all_matches | :drop(_) | :copy_selected { @end_search() }
+  if command is not :add_next_match | :add_all_matches | :skip_match | :drop(_) | :copy_selected {
+    @end_search()
+  }
 
   match command {
     :insert(typed) => @replace([typed])
@@ -63,6 +65,7 @@ pub fn Model.apply(edit self, command: Command) {
     :add(region) => @select(region, copy @selections)
     :add_next_match => @add_next_match()
     :add_all_matches => @add_all_matches()
+    :skip_match => @skip_match()
     :drop(point) => @drop_at(@offset_at(point.line, point.column))
     :keep_primary => @settle([@selections[@primary]], 0)
   }
@@ -338,6 +341,12 @@ fn Model.add_all_matches(edit self) {
   }
 
   @primary = @selections.find(primary) else panic("the primary was lost")
+}
+
+fn Model.skip_match(edit self) {
+  primary = @selections[@primary]
+  @add_next_match()
+  if not is_caret(primary) { @pass_over(primary) }
 }
 
 fn Model.drop_at(edit self, at: Size) {

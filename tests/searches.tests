@@ -5,6 +5,7 @@ import ./pictures { after, editor_of, picture_of }
 
 const next = Command.add_next_match
 const all = Command.add_all_matches
+const skip = Command.skip_match
 
 fn drop(line: Int, column: Int) -> Command { :drop(Point { line, column }) }
 
@@ -106,4 +107,27 @@ test "a caret selects its whole word, even if part of that was dropped" {
 test "any caret that selects a word starts the search for whole words" {
   expect pressed("|id valid id + |", [next, drop(0, 99), all]) == ("^id| valid ^id| + ", 0)
   expect pressed("^id| valid id + |", [next, drop(0, 99), all]) == ("^id| val^id| ^id| + ", 0)
+}
+
+test "a skipped match stays out of the search, even after wrapping around" {
+  var editor = editor_of("^x| x x x")
+  expect press(edit editor, [next, skip]) == ("^x| x ^x| x", 1)
+  expect press(edit editor, [next, next, all]) == ("^x| x ^x| ^x|", 2)
+  expect press(edit editor, [:insert("y")]) == ("y| x y| y|", 2)
+}
+
+test "the last match can be skipped, but not the only selection" {
+  expect pressed("x ^x| x", [next, next, skip]) == ("x ^x| ^x|", 1)
+  expect pressed("^x| y", [skip]) == ("^x| y", 0)
+  expect pressed("^x| x x", List.filled(each(2, 3), skip)) == ("x x ^x|", 0)
+}
+
+test "a skip drops its own selection, and not one that touches it" {
+  expect pressed("^x|xx", [next, skip]) == ("^x|x^x|", 1)
+}
+
+test "from a bare caret, a skip only selects words" {
+  expect pressed("|id valid id", [skip]) == ("^id| valid id", 0)
+  expect pressed("|id valid id", [skip, skip]) == ("id valid ^id|", 0)
+  expect pressed("+| +|", [skip]) == ("+| +|", 1)
 }

@@ -79,9 +79,10 @@ fn command_of(edit rng: random.Rng, carets: Size) -> Command {
 }
 
 fn search_command_of(edit rng: random.Rng) -> Command {
-  match rng.below(6) {
+  match rng.below(8) {
     0 => :add_all_matches
     1 | 2 => :drop(Point { line: rng.below(3) * rng.below(3), column: rng.below(24) - 1 })
+    3 | 4 => :skip_match
     else => :add_next_match
   }
 }
