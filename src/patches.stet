@@ -1,0 +1,43 @@
+// Describes a list of selections by how it differs from a later one. The description's size depends
+// on how many selections were added or removed, and not on how many stayed.
+
+import ./selections { Selection }
+
+// A stretch of the earlier list.
+pub type Part =
+  // The later list's selections from one index up to another.
+  | kept(Size, Size)
+
+  // One that the later list doesn't have.
+  | removed(Selection)
+
+// Returns the parts of `earlier`. To keep them few, both lists have to be in order.
+pub fn parts_of(earlier: [Selection], later: [Selection]) -> List<Part> {
+  var parts = List<Part>(), at: Size = 0
+  for selection in earlier {
+    while at < later.size and later[at].start() < selection.start() { at += 1 }
+
+    if later.get(at) != selection {
+      parts.push(:removed(selection))
+    } else if parts.last() is some(:kept(start, end)) and end == at {
+      parts[parts.size - 1] = :kept(start, at + 1)
+    } else {
+      parts.push(:kept(at, at + 1))
+    }
+  }
+
+  parts
+}
+
+// Returns the earlier list.
+pub fn rebuild(parts: [Part], later: [Selection]) -> List<Selection> {
+  var earlier = List<Selection>()
+  for part in parts {
+    match part {
+      :kept(start, end) => earlier.extend(later[start..end])
+      :removed(selection) => earlier.push(selection)
+    }
+  }
+
+  earlier
+}
