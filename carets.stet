@@ -7,9 +7,10 @@ import ./src/characters
 import ./src/clipboard
 import ./src/columns
 import ./src/edits
-import ./src/matches { Scope }
+import ./src/matches
 import ./src/motions
 import ./src/regions
+import ./src/searches { Search }
 import ./src/selections { SelectionSet }
 
 pub type Selection = selections.Selection
@@ -68,17 +69,20 @@ pub type Command =
   // was no next match. If that was only a caret, nothing is dropped.
   | skip_match
 
-  // Removes the selection or bare caret that's where a click on the point would be, unless it's the
-  // only one. Of two that touch there, the later one goes. No later match in the search overlaps
-  // it.
+  // Removes the selection or bare caret where a click on the point would go, unless it's the only
+  // one. Of two that touch there, the later one goes. No later match in the search overlaps it.
   | drop(Point)
+
+  // Undoes the latest of the four commands above that changed the selections, if no other command
+  // but a copy has come since. Given again, it goes further back.
+  | take_back
 
   // Drops every selection but the primary one, as Escape does.
   | keep_primary
 
 // A search lasts until any other command is given, or the selections are set.
 fn Command.keeps_search(self) -> Bool {
-  self is :add_next_match | :add_all_matches | :skip_match | :drop(_) | :copy_selected
+  self is :add_next_match | :add_all_matches | :skip_match | :drop(_) | :take_back | :copy_selected
 }
 
 // What a command did.
@@ -118,7 +122,7 @@ pub type Editor {
   pub readonly text: Text,
   pub readonly tab_width: TabWidth,
   set: SelectionSet,
-  scope: Scope = Scope {},
+  search: Search,
 }
   // Every command slices the text by these.
   claim selections.are_in(@set.items, @text)
@@ -133,7 +137,7 @@ pub fn Editor.new(take text: Text, tab_width: TabWidth = 4) -> Editor {
   claim result.selections() == [Selection.caret(characters.mark_size(result.text))]
 
   caret = Selection.caret(characters.first_boundary(text))
-  Editor { text, tab_width, set: SelectionSet([caret], 0) }
+  Editor { text, tab_width, set: SelectionSet([caret], 0), search: Search() }
 }
 
 pub fn Editor.selections(self) -> [Selection] { @set.items }
@@ -184,7 +188,7 @@ pub fn Editor.set_selections(edit self, wanted: [Selection], primary: Size = 0)
   offsets = placed.flat_map(selection => [selection.anchor, selection.head])
   if characters.find_misplaced(@text, offsets) is some(offset) { fail :misplaced(offset) }
   @set = SelectionSet(placed, primary)
-  @scope = Scope {}
+  @search = Search()
 }
 
 // Moves each end of the selection that's at offset 0 to `start`.
@@ -286,10 +290,10 @@ pub fn Editor.apply(edit self, command: Command) -> ignorable Outcome {
     :add_next_match => matches.has_added_next(@text, old @set, @set)
     :keep_primary => result.selections == [before[(old self).primary()]]
     :insert(_) | :paste(_) | :paste_pieces(_) | :cut_selected | :delete(_) => true
-    :move(_) | :extend(_) | :add_all_matches | :skip_match | :drop(_) => true
+    :move(_) | :extend(_) | :add_all_matches | :skip_match | :drop(_) | :take_back => true
   }
 
-  if not command.keeps_search() { @scope = Scope {} }
+  if not command.keeps_search() { @search = Search() }
 
   var changes = List<Edit>(), copied = List<Text>()
   match command {
@@ -311,11 +315,11 @@ pub fn Editor.apply(edit self, command: Command) -> ignorable Outcome {
       added = regions.selections_in(@text, @tab_width, region)
       @set.add(added.items, added.primary)
     }
-    :add_next_match => matches.add_next(@text, edit @set, edit @scope)
-    :add_all_matches => matches.add_all(@text, edit @set, edit @scope)
-    :skip_match => matches.skip(@text, edit @set, edit @scope)
-    :drop(point) =>
-      matches.drop_at(regions.offset_at(@text, @tab_width, point), edit @set, edit @scope)
+    :add_next_match => @advance(:add_next)
+    :add_all_matches => @advance(:add_all)
+    :skip_match => @advance(:skip)
+    :drop(point) => @advance(:drop_at(regions.offset_at(@text, @tab_width, point)))
+    :take_back => @search.take_back(edit @set)
     :keep_primary => @set = SelectionSet([@set.items[@set.primary]], 0)
   }
 
@@ -363,3 +367,5 @@ fn Editor.delete(edit self, motion: Motion) -> List<Edit> {
 fn Editor.move(edit self, motion: Motion, mode: motions.Mode) {
   @set = motions.moved(@text, @tab_width, @set, motion, mode)
 }
+
+fn Editor.advance(edit self, action: searches.Action) { @search.advance(@text, edit @set, action) }

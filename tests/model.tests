@@ -7,6 +7,13 @@ import unicode
 // A place where a caret can be, and the character after it, which is "" at the end of the text.
 data Stop { offset: Size, line: Int, column: Int, next: Text }
 
+pub data Snapshot {
+  selections: List<Selection>,
+  primary: Size,
+  is_whole_words: Bool,
+  passed_over: List<Selection>,
+}
+
 pub data Model {
   text: Text,
   tab_width: Int,
@@ -16,6 +23,7 @@ pub data Model {
   copied: List<Text> = [],
   is_whole_words: Bool = false,
   passed_over: List<Selection> = [],
+  history: List<Snapshot> = [],
 }
 
 pub fn Model.new(text: Str, tab_width: Int = 4) -> Model {
@@ -42,8 +50,13 @@ pub fn Model.apply(edit self, command: Command) {
     @copied = @selections.map(each => copy @text[low(each)..high(each)])
   }
 
-  if command is not :add_next_match | :add_all_matches | :skip_match | :drop(_) | :copy_selected {
-    @end_search()
+  is_step = command is :add_next_match | :add_all_matches | :skip_match | :drop(_)
+  if not is_step and command is not :take_back | :copy_selected { @end_search() }
+  before = Snapshot {
+    selections: @selections,
+    primary: @primary,
+    is_whole_words: @is_whole_words,
+    passed_over: @passed_over,
   }
 
   match command {
@@ -67,8 +80,11 @@ pub fn Model.apply(edit self, command: Command) {
     :add_all_matches => @add_all_matches()
     :skip_match => @skip_match()
     :drop(point) => @drop_at(@offset_at(point.line, point.column))
+    :take_back => @take_back()
     :keep_primary => @settle([@selections[@primary]], 0)
   }
+
+  if is_step and @selections != before.selections { @history.push(before) }
 }
 
 pub fn Model.caret_points(self) -> List<Point> {
@@ -303,6 +319,7 @@ fn Model.row_ends(self, line: Int, from: Int, to: Int) -> (Size, Size) {
 fn Model.end_search(edit self) {
   @is_whole_words = false
   @passed_over = []
+  @history = []
 }
 
 fn Model.select_words(edit self) {
@@ -364,6 +381,14 @@ fn Model.pass_over(edit self, dropped: Selection) {
 
   @passed_over.push(dropped)
   @settle(others, others.find(primary))
+}
+
+fn Model.take_back(edit self) {
+  before = @history.pop() else return
+  @selections = before.selections
+  @primary = before.primary
+  @is_whole_words = before.is_whole_words
+  @passed_over = before.passed_over
 }
 
 fn Model.widened(self, selection: Selection) -> Selection {

@@ -6,6 +6,7 @@ import ./pictures { after, editor_of, picture_of }
 const next = Command.add_next_match
 const all = Command.add_all_matches
 const skip = Command.skip_match
+const back = Command.take_back
 
 fn drop(line: Int, column: Int) -> Command { :drop(Point { line, column }) }
 
@@ -71,6 +72,7 @@ test "a dropped match stays out of the search" {
   var editor = editor_of("|id = 1\n\t// id\nf(id)")
   expect press(edit editor, [all, drop(1, 8), all]) == ("^id| = 1\n\t// id\nf(^id|)", 0)
   expect press(edit editor, [:insert("n")]) == ("n| = 1\n\t// id\nf(n|)", 0)
+  expect press(edit editor, [back]) == ("n| = 1\n\t// id\nf(n|)", 0)
 }
 
 test "a drop takes the later of two that touch, but never the only selection" {
@@ -82,6 +84,7 @@ test "a drop takes the later of two that touch, but never the only selection" {
 test "a drop takes a bare caret only at its own place" {
   expect pressed("|a\n|b\n|c", [drop(2, 0)]) == ("|a\n|b\nc", 1)
   expect pressed("|a\n|b\n|c", [drop(2, 0), drop(0, 1)]) == ("|a\n|b\nc", 1)
+  expect pressed("|a\n|b\n|c", [drop(2, 0), drop(0, 1), back]) == ("|a\n|b\n|c", 2)
 }
 
 test "the primary selection stays if another is dropped, and otherwise goes to the one before" {
@@ -130,4 +133,48 @@ test "from a bare caret, a skip only selects words" {
   expect pressed("|id valid id", [skip]) == ("^id| valid id", 0)
   expect pressed("|id valid id", [skip, skip]) == ("id valid ^id|", 0)
   expect pressed("+| +|", [skip]) == ("+| +|", 1)
+}
+
+test "take back goes a step at a time, as far as the start of the search" {
+  var editor = editor_of("|x x x")
+  expect press(edit editor, [next, next, skip]) == ("^x| x ^x|", 1)
+  expect press(edit editor, [next]) == ("^x| x ^x|", 1)
+  expect press(edit editor, [back]) == ("^x| ^x| x", 1)
+  expect press(edit editor, [all]) == ("^x| ^x| ^x|", 1)
+  expect press(edit editor, [back]) == ("^x| ^x| x", 1)
+  expect press(edit editor, [back]) == ("^x| x x", 0)
+  expect press(edit editor, [back]) == ("|x x x", 0)
+  expect press(edit editor, [back]) == ("|x x x", 0)
+}
+
+test "take back restores absorbed carets, directions and preferred columns" {
+  selections = [
+    Selection { anchor: 1, head: 1, preferred_column: 7 },
+    Selection { anchor: 5, head: 3, preferred_column: 9 },
+  ]
+
+  var editor = Editor("ab ab")
+  primary = each(0, 1)
+  editor.set_selections(selections, primary)
+  expect editor.apply(each(next, all, skip, drop(0, 1), drop(0, 4))).selections != selections
+  expect editor.apply(back).selections == selections and editor.primary() == primary
+}
+
+test "taking back a caret's word ends the search for whole words" {
+  expect pressed("^id| valid |x", [next, drop(0, 9), all]) == ("^id| valid x", 0)
+  expect pressed("^id| valid |x", [next, back, drop(0, 9), all]) == ("^id| val^id| x", 0)
+}
+
+test "take back passes a copy, but not the end of a search" {
+  expect pressed("^x| x", [next, :copy_selected, back]) == ("^x| x", 0)
+  expect pressed("^x| x", [next, :add_above, back]) == ("^x| ^x|", 1)
+}
+
+test "a kept copy of an editor has its own search" {
+  var editor = editor_of("|x x x")
+  _ = press(edit editor, [next, next])
+  var kept = copy editor
+  expect press(edit editor, [skip, :insert("y")]) == ("y| x y|", 1)
+  expect press(edit kept, [all]) == ("^x| ^x| ^x|", 1)
+  expect press(edit kept, [back, back, back]) == ("|x x x", 0)
 }

@@ -79,10 +79,11 @@ fn command_of(edit rng: random.Rng, carets: Size) -> Command {
 }
 
 fn search_command_of(edit rng: random.Rng) -> Command {
-  match rng.below(8) {
+  match rng.below(10) {
     0 => :add_all_matches
     1 | 2 => :drop(Point { line: rng.below(3) * rng.below(3), column: rng.below(24) - 1 })
     3 | 4 => :skip_match
+    5 | 6 => :take_back
     else => :add_next_match
   }
 }
@@ -261,6 +262,49 @@ test "it agrees all through a long search" (seed: u64) {
     command = if rng.below(12) == 0 { command_of(edit rng, 1) } else { search_command_of(edit rng) }
     apply_to_both(edit editor, edit model, command)
     check_all_matches(editor)
+  }
+}
+
+// This and the next test state the harms of a search, with no help from the model.
+test "text that was skipped or dropped is never matched again" (seed: u64) {
+  var rng = random.new(seed)
+  var editor = Editor(repetitive_document_of(edit rng))
+  editor.set_selections(selections_of(edit rng, editor.text))
+  var is_unwanted = List.filled(editor.text.size, false)
+  for _ in 0..30 {
+    command = search_command_of(edit rng)
+    if command == :take_back { continue }
+
+    // What a bare caret selects is its word, which isn't a match.
+    if editor.selections()[editor.primary()].is_empty() { editor.apply(:add_next_match) }
+    before = selected_bytes(editor)
+    editor.apply(command)
+    for at, is_selected in selected_bytes(editor) {
+      if is_selected and not before[at] { expect not is_unwanted[at] }
+      if before[at] and not is_selected { is_unwanted[at] = true }
+    }
+  }
+}
+
+fn selected_bytes(editor: Editor) -> List<Bool> {
+  List.filled_by(editor.text.size, at => {
+    editor.selections().any(each => each.start() <= at < each.end())
+  })
+}
+
+test "take back retraces a search to its start" (seed: u64) {
+  var rng = random.new(seed)
+  var editor = Editor(repetitive_document_of(edit rng)), past = List<Editor>()
+  editor.set_selections(selections_of(edit rng, editor.text))
+  commands = List.filled_by(30, _ => search_command_of(edit rng))
+  for command in commands + List.filled(30, Command.take_back) {
+    before = copy editor
+    editor.apply(command)
+    if command == :take_back {
+      expect editor == (past.pop() else before)
+    } else if editor.selections() != before.selections() {
+      past.push(before)
+    }
   }
 }
 
