@@ -113,6 +113,47 @@ fn small_gaps() {
   check("matching", timed(edit editor, "next match", :add_next_match).selections.size == count + 2)
 }
 
+fn many_matches() {
+  Console.print("A name on each of {count} lines, beside a longer one")
+  var editor = Editor("id = valid\n".repeat(count))
+  editor.apply(:select(:caret(Point { line: count / 2, column: 1 })))
+  before = copy editor.selections()
+
+  start = Clock.monotonic()
+  check("matching", timed(edit editor, "all matches", :add_all_matches).selections.size == count)
+  var undone = copy editor
+  check("taking back", timed(edit undone, "take back", :take_back).selections == before)
+  check("the time for both", Clock.monotonic() - start < 1s)
+
+  _ = timed(edit editor, "skip", :skip_match)
+  _ = timed(edit editor, "drop", :drop(Point { line: count - 1, column: 0 }))
+  _ = timed(edit editor, "next match", :add_next_match)
+  check("passing over", editor.apply(:add_all_matches).selections.size == count - 2)
+  check("taking back", timed(edit editor, "take back", :take_back).selections.size == count - 1)
+
+  _ = timed(edit editor, "type", :insert("key"))
+  check("renaming", editor.text.count("key = valid\n") == count - 1)
+}
+
+// The selected word occurs at every character of a longer word, and stands alone only after that.
+fn parts_of_a_word(letter: Str) {
+  repeats = 5 * count
+  Console.print("A word of {repeats} times {letter}, inside a longer one")
+  word = letter.repeat(repeats)
+  var editor = Editor("{word} {word}{word} {word}")
+  check("matching", timed(edit editor, "all matches", :add_all_matches).selections.size == 2)
+}
+
+// Whole words look at each match's neighbors, and finding where a flag starts can mean a long scan.
+fn flags_as_whole_words() {
+  Console.print("A search for whole words in a run of {count} flags")
+  var editor = Editor("a {"🇫🇷".repeat(count)}")
+  editor.set_selections([Selection.caret(0), Selection { anchor: 2, head: 10 }])
+  editor.apply(:add_next_match)
+  editor.apply(:drop(Point { line: 0, column: 0 }))
+  check("matching", timed(edit editor, "all matches", :add_all_matches).selections.size == count)
+}
+
 fn awkward_columns() {
   Console.print("{count} carets that prefer their columns in reverse")
   line = "a".repeat(count)
@@ -162,6 +203,10 @@ fn main() {
   near_matches("e\u{301}", "e")
   near_matches("🇫🇷", "🇫")
   small_gaps()
+  many_matches()
+  parts_of_a_word("a")
+  parts_of_a_word("e\u{301}")
+  flags_as_whole_words()
   awkward_columns()
   every_code_point()
 }
