@@ -130,11 +130,15 @@ pub type Editor {
   // No caret or anchor is before a byte order mark that starts the text.
   claim every selection in @set.items { characters.mark_size(@text) <= selection.start() }
 
+  // What was passed over, and all that take back can restore, is in this text too.
+  claim @search.is_in(@text, @set)
+
 // Starts with one caret, at the start of the text, or after its byte order mark.
 pub fn Editor.new(take text: Text, tab_width: TabWidth = 4) -> Editor {
   claim never panics
   claim result.text == old text and result.tab_width == tab_width
   claim result.selections() == [Selection.caret(characters.mark_size(result.text))]
+  claim result.search.is_new()
 
   caret = Selection.caret(characters.first_boundary(text))
   Editor { text, tab_width, set: SelectionSet([caret], 0), search: Search() }
@@ -172,6 +176,7 @@ pub fn Editor.set_selections(edit self, wanted: [Selection], primary: Size = 0)
     @set.is_made_of(meant, meant[primary])
   }
 
+  claim if succeeds { @search.is_new() }
   claim @text == old @text and @tab_width == old @tab_width
 
   // It only refuses for the reason that it gives.
@@ -287,10 +292,25 @@ pub fn Editor.apply(edit self, command: Command) -> ignorable Outcome {
       added = regions.selections_in(old @text, @tab_width, region)
       @set.is_made_of(before + added.items, added.items[added.primary])
     }
-    :add_next_match => matches.has_added_next(@text, old @set, @set)
+    :add_next_match => matches.has_added_next(@text, old @search.scope, old @set, @set)
+    :add_all_matches => matches.has_added_all(@text, old @search.scope, old @set, @set)
+    :skip_match => matches.has_skipped(@text, old @search.scope, old @set, @set)
+    :drop(point) =>
+      matches.has_dropped(regions.offset_at(old @text, @tab_width, point), old @set, @set)
+    :take_back if (old @search).has_steps() => (old @search).leads_back_to(old @set, @search, @set)
+    :take_back => identical(self, old self)
     :keep_primary => result.selections == [before[(old self).primary()]]
     :insert(_) | :paste(_) | :paste_pieces(_) | :cut_selected | :delete(_) => true
-    :move(_) | :extend(_) | :add_all_matches | :skip_match | :drop(_) | :take_back => true
+    :move(_) | :extend(_) => true
+  }
+
+  // A step of a search passes over the text that it removes, and is remembered if it changes
+  // anything. Every other command but a take back or a copy ends the search.
+  claim match command {
+    :add_next_match | :add_all_matches | :skip_match | :drop(_) =>
+      @search.has_advanced(@set, old @search, old @set)
+    :take_back | :copy_selected => true
+    else => @search.is_new()
   }
 
   if not command.keeps_search() { @search = Search() }
@@ -319,7 +339,7 @@ pub fn Editor.apply(edit self, command: Command) -> ignorable Outcome {
     :add_all_matches => @advance(:add_all)
     :skip_match => @advance(:skip)
     :drop(point) => @advance(:drop_at(regions.offset_at(@text, @tab_width, point)))
-    :take_back => @search.take_back(edit @set)
+    :take_back => @search.take_back(@text, edit @set)
     :keep_primary => @set = SelectionSet([@set.items[@set.primary]], 0)
   }
 
@@ -345,14 +365,20 @@ fn Editor.selected_texts(self) -> List<Text> {
 }
 
 fn Editor.insert(edit self, typed: Str) -> List<Edit> {
+  proved require @search.is_new()
+
   edits.replace_selections(edit @text, edit @set, List.filled(@set.items.size, typed))
 }
 
 fn Editor.paste(edit self, pasted: Str) -> List<Edit> {
+  proved require @search.is_new()
+
   edits.replace_selections(edit @text, edit @set, clipboard.deal(pasted, @set.items.size))
 }
 
 fn Editor.paste_pieces(edit self, pieces: [Text]) -> List<Edit> {
+  proved require @search.is_new()
+
   if pieces.size != @set.items.size { return @paste(clipboard.text_of(pieces) else "") }
   edits.replace_selections(edit @text, edit @set, pieces.map(piece => piece[..]))
 }
@@ -360,11 +386,15 @@ fn Editor.paste_pieces(edit self, pieces: [Text]) -> List<Edit> {
 // What the carets reach is selected first, so that where they reach the same text, they've merged
 // before it's deleted.
 fn Editor.delete(edit self, motion: Motion) -> List<Edit> {
+  proved require @search.is_new()
+
   @move(motion, :extend_carets)
   @insert("")
 }
 
 fn Editor.move(edit self, motion: Motion, mode: motions.Mode) {
+  proved require @search.is_new()
+
   @set = motions.moved(@text, @tab_width, @set, motion, mode)
 }
 

@@ -11,10 +11,29 @@ pub type Part =
   // One that the later list doesn't have.
   | removed(Selection)
 
+pub spec fn fit(parts: [Part], later: [Selection]) -> Bool {
+  every part in parts {
+    if part is :kept(start, end) { start <= end <= later.size }
+  }
+}
+
+// The list that the parts describe.
+pub spec fn joined(parts: [Part], later: [Selection]) -> [Selection] {
+  last = parts.last() else return []
+  joined(parts[..parts.size - 1], later) + match last {
+    :kept(start, end) => later.slice(start, end) else []
+    :removed(selection) => [selection]
+  }
+}
+
 // Returns the parts of `earlier`. To keep them few, both lists have to be in order.
 pub fn parts_of(earlier: [Selection], later: [Selection]) -> List<Part> {
+  claim fit(result, later) and joined(result, later) == earlier
+
   var parts = List<Part>(), at: Size = 0
-  for selection in earlier {
+  for index, selection in earlier {
+    invariant fit(parts, later) and joined(parts, later) == earlier[..index]
+
     while at < later.size and later[at].start() < selection.start() { at += 1 }
 
     if later.get(at) != selection {
@@ -31,8 +50,14 @@ pub fn parts_of(earlier: [Selection], later: [Selection]) -> List<Part> {
 
 // Returns the earlier list.
 pub fn rebuild(parts: [Part], later: [Selection]) -> List<Selection> {
+  proved require fit(parts, later)
+
+  claim result == joined(parts, later)
+
   var earlier = List<Selection>()
-  for part in parts {
+  for index, part in parts {
+    invariant earlier == joined(parts[..index], later)
+
     match part {
       :kept(start, end) => earlier.extend(later[start..end])
       :removed(selection) => earlier.push(selection)

@@ -2,7 +2,7 @@
 
 import ./matches { Scope }
 import ./patches { Part }
-import ./selections { SelectionSet, are_in }
+import ./selections { Selection, SelectionSet, are_apart, are_in, holds }
 
 pub type Action = add_next | add_all | skip | drop_at(Size)
 
@@ -11,10 +11,78 @@ data Step { parts: List<Part>, primary: Size, is_whole_words: Bool, passed_count
 
 pub type Search { pub readonly scope: Scope, steps: List<Step> }
 
-pub fn Search.new() -> Search { Search { scope: Scope {}, steps: [] } }
+// Says that the search remembers nothing.
+pub spec fn Search.is_new(self) -> Bool {
+  @steps.size == 0 and @scope.passed_over.size == 0 and not @scope.is_whole_words
+}
+
+pub spec fn Search.has_steps(self) -> Bool { @steps.size > 0 }
+
+// Says that this could be the search that led to these selections.
+pub spec fn Search.is_in(self, text: [u8], set: SelectionSet) -> Bool {
+  @scope.is_in(text) and can_take_back(text, @steps, set.items)
+}
+
+spec fn can_take_back(text: [u8], steps: [Step], items: [Selection]) -> Bool {
+  step = steps.last() else return true
+  earlier = patches.joined(step.parts, items)
+  patches.fit(step.parts, items)
+    and are_apart(earlier)
+    and are_in(earlier, text)
+    and step.primary < earlier.size
+    and can_take_back(text, steps[..steps.size - 1], earlier)
+}
+
+// Says that taking back the latest step gives this earlier search and its selections.
+pub spec fn Search.leads_back_to(
+  self,
+  set: SelectionSet,
+  earlier: Search,
+  before: SelectionSet,
+) -> Bool {
+  step = @steps.last() else return false
+  identical(earlier.steps, @steps[..@steps.size - 1])
+    and before.items == patches.joined(step.parts, set.items)
+    and before.primary == step.primary
+    and earlier.scope.is_whole_words == step.is_whole_words
+    and earlier.scope.passed_over
+      == @scope.passed_over[..min(step.passed_count, @scope.passed_over.size)]
+}
+
+// Says that a step has passed over the text that it removed, and can be taken back, unless it
+// changed nothing.
+pub spec fn Search.has_advanced(
+  self,
+  set: SelectionSet,
+  earlier: Search,
+  before: SelectionSet,
+) -> Bool {
+  is_unchanged = set.items == before.items
+  @scope.follows(earlier.scope, before, set)
+    and if is_unchanged { identical(self, earlier) } else { @leads_back_to(set, earlier, before) }
+}
+
+pub fn Search.new() -> Search {
+  claim result.is_new()
+
+  Search { scope: Scope {}, steps: [] }
+}
 
 pub fn Search.advance(edit self, text: Str, edit set: SelectionSet, action: Action) {
-  proved require are_in(set.items, text)
+  proved require are_in(set.items, text) and @is_in(text, set)
+
+  claim are_in(set.items, text) and @is_in(text, set)
+  claim @has_advanced(set, old self, old set)
+  claim match action {
+    :add_next => matches.has_added_next(text, old @scope, old set, set)
+    :add_all => matches.has_added_all(text, old @scope, old set, set)
+    :skip => matches.has_skipped(text, old @scope, old set, set)
+    :drop_at(at) => matches.has_dropped(at, old set, set)
+  }
+
+  claim if action is :add_next | :add_all {
+    every selection in (old set).items { holds(set.items, selection) }
+  }
 
   before = copy set
   (is_whole_words, passed_count) = (@scope.is_whole_words, @scope.passed_over.size)
@@ -30,7 +98,17 @@ pub fn Search.advance(edit self, text: Str, edit set: SelectionSet, action: Acti
   @steps.push(Step { parts, primary: before.primary, is_whole_words, passed_count })
 }
 
-pub fn Search.take_back(edit self, edit set: SelectionSet) {
+// Undoes the latest step, if there is one. Only the proof needs `text`.
+pub fn Search.take_back(edit self, text: Str, edit set: SelectionSet) {
+  proved require are_in(set.items, text) and @is_in(text, set)
+
+  claim are_in(set.items, text) and @is_in(text, set)
+  claim if (old self).has_steps() {
+    (old self).leads_back_to(old set, self, set)
+  } else {
+    identical(self, old self) and identical(set, old set)
+  }
+
   step = @steps.pop() else return
   set = SelectionSet(patches.rebuild(step.parts, set.items), step.primary)
   @scope.is_whole_words = step.is_whole_words

@@ -126,6 +126,33 @@ pub proof fn carets_merge(set: SelectionSet, carets: [Selection], newest: Select
   claim set.items[set.primary] == newest
 }
 
+// Says that no text is in two different selections.
+spec fn are_disjoint(selections: [Selection]) -> Bool {
+  every first in selections {
+    every second in selections {
+      first == second or min(first.end(), second.end()) <= max(first.start(), second.start())
+    }
+  }
+}
+
+// If no text is selected twice, merging only absorbs carets.
+pub proof fn disjoint_ones_stay(set: SelectionSet, wanted: [Selection], newest: Selection) {
+  require set.is_made_of(wanted, newest), wanted.has(newest), not newest.is_empty()
+  require are_disjoint(wanted)
+  claim every item in set.items { wanted.has(item) }
+  claim every selection in wanted { selection.is_empty() or set.items.has(selection) }
+  claim set.items[set.primary] == newest
+
+  prove every item in set.items { not is_joined(item, wanted) } by {
+    prove every first in wanted {
+      if first.start() == item.start() and first.start() < first.end() < item.end() { false }
+    } by {
+      prove is_straddled(set.items, first.end())
+      prove is_straddled(wanted, first.end())
+    }
+  }
+}
+
 // Sorts the selections, and merges those that collide. `primary` is an index into `selections`.
 pub fn SelectionSet.new(take selections: List<Selection>, primary: Size) -> SelectionSet {
   require primary < selections.size
@@ -150,9 +177,20 @@ pub fn SelectionSet.add(edit self, added: [Selection], primary: Size) {
   self = SelectionSet(@items + added, newest)
 }
 
-// If the primary selection is removed, the one before it takes over, or the last if it was first.
+// Says that the set is `before` without one selection. If that was the primary one, the one before
+// it takes over, or the last if it was the first.
+pub spec fn SelectionSet.is_without(self, before: SelectionSet, index: Size) -> Bool {
+  heir = if index == 0 { before.items.size - 1 } else { index - 1 }
+  index < before.items.size
+    and @items == before.items.without(index)
+    and @items[@primary]
+      == before.items[if index == before.primary { heir } else { before.primary }]
+}
+
 pub fn SelectionSet.remove(edit self, index: Size) {
   require index < @items.size and @items.size > 1
+
+  claim @is_without(old self, index)
 
   _ = @items.remove(index)
   if index <= @primary {
