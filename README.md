@@ -35,8 +35,12 @@ demo/main.stet shows more, with the text after each step: `stet build demo/main.
 | `:move(motion)`, `:extend(motion)` | Moves every caret, or extends every selection as Shift does. |
 | `:add_above`, `:add_below` | Each caret adds another on the next line, in its preferred column. |
 | `:select(region)`, `:add(region)` | Selects a region, in place of the other selections or as well as them. |
-| `:add_next_match` | Also selects the next match of the primary selection. If that's only a caret, each caret selects its word. |
-| `:keep_primary` | Drops every selection but the primary one, which is the one added last. |
+| `:add_next_match` | Also selects the next match of the primary selection. If that's only a caret, each caret selects its word, and the rest of the search takes only whole words. |
+| `:add_all_matches` | Adds every match that repeating `:add_next_match` would, in one step. The primary selection stays the primary one. |
+| `:skip_match` | Does what `:add_next_match` does, and then drops the selection that was primary, even if there was no next match. From a bare caret, it only selects words. |
+| `:drop(point)` | Removes the selection or bare caret where a click on the point would go. A selection's ends count as in it, and of two that touch, the later one goes. |
+| `:take_back` | Undoes the search's latest step that changed the selections. Given again, it goes further back, as far as the start of the search. |
+| `:keep_primary` | Drops every selection but the primary one, which is usually the one added last. |
 
 A motion is `:left`, `:right`, `:up`, `:down`, `:word_left`, `:word_right`, `:line_start`, `:line_end`, `:text_start` or `:text_end`. A region is `:caret(point)`, `:range(from, to)` or `:rectangle(from, to)`.
 
@@ -46,6 +50,38 @@ Every command returns an `Outcome`:
 - `copied` has each selection's text, after a copy or a cut. `clipboard_text()` joins those with line breaks, or returns none if no text was copied.
 
 An Editor also has `text`, `selections()`, `primary()`, and `caret_points()` for drawing. `set_selections(selections, primary)` sets them by offset, and fails if one is outside the text or inside a character. An Editor is an ordinary value, so for undo you can keep a copy.
+
+## Renaming
+This renames the variable `id`, and leaves alone the `id` in `valid`, in the comment and in the quotes.
+
+```stet
+import local/carets { Editor, Point }
+
+fn main() {
+  var editor = Editor("id = next()\n// A new id.\nif valid(id): save('id', id)")
+  editor.apply(:add_next_match)   // The caret selects its word.
+  editor.apply(:add_next_match)   // The next match is in the comment,
+  editor.apply(:skip_match)       // so pass over it, and take the one in valid(id).
+  editor.apply(:add_all_matches)  // This adds the last two.
+
+  editor.apply(:drop(Point { line: 2, column: 26 }))  // That's the wrong one,
+  editor.apply(:take_back)                            // so bring it back,
+  editor.apply(:drop(Point { line: 2, column: 21 }))  // and drop the one in quotes.
+
+  editor.apply(:insert("key"))
+  Console.print(editor.text)
+  // key = next()
+  // // A new id.
+  // if valid(key): save('id', key)
+}
+```
+
+A *search* is an unbroken run of `:add_next_match`, `:add_all_matches`, `:skip_match`, `:drop` and `:take_back`, none of which edits the text. A copy doesn't end it, nor does a `set_selections` that fails. Any other command ends it, and so does setting the selections, even if nothing changes. A kept copy of an editor has its own search. Until it ends, a search remembers:
+- **Whether it takes only whole words.** It does once a caret has selected its word, and then no match has a character of a word directly before or after it. If you start from a selection instead, a match may be part of a longer word.
+- **The text that was skipped or dropped.** No later match overlaps that, even after wrapping around. A caret's own word isn't a match, and is always selected whole.
+- **Its steps,** for `:take_back`, which restores the two things above as well as the selections. Only what each step changed is kept, so the memory grows with the steps plus the matches.
+
+Neither a skip nor a drop removes the only selection. If the primary one is removed and no new match takes its place, the one before it becomes primary, or the last if it was the first.
 
 ## Choosing a paste
 The system's clipboard holds plain text, which can't tell a piece's own line breaks from those between pieces. So keep the outcome of the last copy or cut, and paste its pieces for as long as the clipboard still holds its text.
@@ -70,10 +106,10 @@ An offset counts bytes of UTF-8. A `Point { line, column }` is a place on a fixe
 
 A byte order mark at the very start of the text stays in the text and counts in offsets, but the text and its first line start after it, so no caret or anchor is ever before it. In `set_selections`, offset 0 stands for the place after it. That also goes for a mark that an edit brings to the start. Anywhere else, it's an ordinary invisible character.
 
-A command takes time roughly in proportion to the text and the carets. On one machine, a keystroke took 30 ms at 200,000 carets in 6 MB of text, and 70 ms at one caret in 100 MB, since an edit rebuilds the text. What's inserted counts once for each caret, and has no limit: 100 KB pasted whole at 5,000 carets made 500 MB of text, and took 1.4 GB of memory.
+A command takes time roughly in proportion to the text and the carets. On one machine, a keystroke took 30 ms at 200,000 carets in 6 MB of text, and 70 ms at one caret in 100 MB, since an edit rebuilds the text. Selecting all of 200,000 matches took 30 ms, and taking that back under 1 ms. What's inserted counts once for each caret, and has no limit: 100 KB pasted whole at 5,000 carets made 500 MB of text, and took 1.4 GB of memory.
 
 ## What's proved
-These hold for every call that returns. The claims are on `Editor` and its methods in carets.stet, and on the functions in src/ that those claims name.
+These hold for every call that returns. The claims are on `Editor` and its methods in carets.stet, on the functions in src/ that those claims name, and in proved.stet.
 
 **Selections**
 - There's always at least one selection, and the selections are in order and never overlap, before an edit and after it.
@@ -96,7 +132,14 @@ These hold for every call that returns. The claims are on `Editor` and its metho
 - Moving or extending takes each caret where the motion goes, and then merges those that collide. Moving left or right takes a selection to its own start or end instead.
 - Adding carets, a region or a match never loses a selection, though it may merge into another.
 - `:add_above` and `:add_below` add a caret on the next line for each one that has such a line, and no others.
-- If `:add_next_match` adds a match, it has exactly the primary selection's text, and none of it was selected. From a bare caret, it only widens bare carets, each within its line.
+
+**Searches**
+- A match that's added has exactly the primary selection's text, and none of it was selected or has been passed over. From a bare caret, next match and skip only widen bare carets, each within its line, and all matches does that first.
+- Text that a skip or a drop removes is passed over until that step is taken back or the search ends, and no other text is.
+- Apart from widening carets, all matches adds nothing but matches, changes no selection that holds text, and keeps the primary one.
+- A skip is a next match, and then a drop of the selection that was primary. A drop removes just the selection that's at its place, or the later of two, and never the only one. The primary one stays, or goes to its neighbor as described above. Which place a point stands for is only tested.
+- A step that changes the selections, and then a take back, leave the editor exactly as it was, with all that its search remembered. A step that doesn't change them changes nothing, and nor does a take back at the start of a search.
+- A copy or a refused `set_selections` keeps the search. After any other command that isn't part of one, or setting the selections, nothing of it is remembered.
 
 **Where a motion goes**
 - Left and right pass one character, as the unicode package counts them, unless the text ends there. Going left through a run of flags takes a shortcut that's only tested.
@@ -113,12 +156,14 @@ A failed check would panic. No input is known to fail one.
 - That a line's width and the size of an edited text don't overflow, which would take a text far too large for memory.
 
 ## What's only tested
-Generated sessions in tests/ compare the first six with a plain model, or with the unicode package.
+Generated sessions in tests/ compare the first seven with a plain model, or with the unicode package.
 - That a caret is never inside a character of several code points, such as a flag, and that `set_selections` accepts every boundary and nothing else.
 - Where in its line a word ends, and so how much of the line deleting a word removes. Every assigned code point is tried inside a word.
 - Columns, apart from the rule for column 0 above: where in its line a caret lands by moving up or down or by being added, what a click, a drag or a rectangle selects, and `caret_points`.
 - That a rectangle never skips a line with text in its columns. Every pair of columns is also tried on short lines of tabs and narrow, wide and invisible characters.
-- That next match finds a match if there is one, and that it's the next one.
+- That next match finds a match if there is one, and that it's the next one. So it's also only tested that all matches selects exactly what repeating next match would.
+- When a search takes only whole words, and which matches those are.
 - Which way a merged selection faces, and which preferred column it keeps.
 - That pasting `clipboard_text()` gives each caret its own piece back, if no piece has a line break.
+- That a search's steps keep only what they changed. Every pair of short lists of selections is tried, and the memory itself was only measured by hand.
 - The time that a command takes. test/large.stet runs large and awkward inputs, and fails if one is slow.

@@ -146,7 +146,7 @@ pub fn Editor.new(take text: Text, tab_width: TabWidth = 4) -> Editor {
 
 pub fn Editor.selections(self) -> [Selection] { @set.items }
 
-// Returns the index of the selection that was added last, which is the one to keep in view.
+// Returns the index of the selection to keep in view, which is usually the one that was added last.
 pub fn Editor.primary(self) -> Size { @set.primary }
 
 // Returns the line and column at which to draw each selection's caret.

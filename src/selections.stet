@@ -107,7 +107,7 @@ spec fn is_joined(item: Selection, wanted: [Selection]) -> Bool {
   }
 }
 
-// `primary` is the index of the selection that was added last, or of the one that it merged into.
+// `primary` is the index of the selection to keep in view, or of the one that it merged into.
 pub type SelectionSet { pub readonly items: List<Selection>, pub readonly primary: Size }
   claim @primary < @items.size
   claim are_apart(@items)

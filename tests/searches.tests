@@ -178,3 +178,9 @@ test "a kept copy of an editor has its own search" {
   expect press(edit kept, [all]) == ("^x| ^x| ^x|", 1)
   expect press(edit kept, [back, back, back]) == ("|x x x", 0)
 }
+
+test "the rename in README.md" {
+  var editor = Editor("id = next()\n// A new id.\nif valid(id): save('id', id)")
+  _ = press(edit editor, [next, next, skip, all, drop(2, 26), back, drop(2, 21), :insert("key")])
+  expect editor.text == "key = next()\n// A new id.\nif valid(key): save('id', key)"
+}
