@@ -139,7 +139,8 @@ pub spec fn Scope.follows(self, earlier: Scope, before: SelectionSet, after: Sel
       selection.is_empty() or holds(after.items, selection) or @passed_over.has(selection)
     }
     and every passed in @passed_over {
-      earlier.passed_over.has(passed) or (before.items.has(passed) and not after.items.has(passed))
+      earlier.passed_over.has(passed)
+        or (before.items.has(passed) and not holds(after.items, passed))
     }
     and if after.items == before.items { identical(after, before) and identical(self, earlier) }
 }
