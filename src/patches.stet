@@ -32,6 +32,7 @@ pub fn parts_of(earlier: [Selection], later: [Selection]) -> List<Part> {
 
   var parts = List<Part>(), at: Size = 0
   for index, selection in earlier {
+    // This holds wherever `at` is, so the order of the lists only affects the number of parts.
     invariant fit(parts, later) and joined(parts, later) == earlier[..index]
 
     while at < later.size and later[at].start() < selection.start() { at += 1 }
@@ -55,9 +56,7 @@ pub fn rebuild(parts: [Part], later: [Selection]) -> List<Selection> {
   claim result == joined(parts, later)
 
   var earlier = List<Selection>()
-  for index, part in parts {
-    invariant earlier == joined(parts[..index], later)
-
+  for part in parts {
     match part {
       :kept(start, end) => earlier.extend(later[start..end])
       :removed(selection) => earlier.push(selection)

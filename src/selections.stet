@@ -143,14 +143,9 @@ pub proof fn disjoint_ones_stay(set: SelectionSet, wanted: [Selection], newest: 
   claim every selection in wanted { selection.is_empty() or set.items.has(selection) }
   claim set.items[set.primary] == newest
 
-  prove every item in set.items { not is_joined(item, wanted) } by {
-    prove every first in wanted {
-      if first.start() == item.start() and first.start() < first.end() < item.end() { false }
-    } by {
-      prove is_straddled(set.items, first.end())
-      prove is_straddled(wanted, first.end())
-    }
-  }
+  // Joining two selections would leave one that straddles the end of the first.
+  prove every first in wanted { first.is_empty() or not is_straddled(set.items, first.end()) }
+  prove every item in set.items { not is_joined(item, wanted) }
 }
 
 // Sorts the selections, and merges those that collide. `primary` is an index into `selections`.
