@@ -1,11 +1,11 @@
 # Notes
 
 ## Open questions about the spec
-- **May a caret select a word that holds passed-over text?** Here it may, since a caret selects its word "as today", and a word isn't a match. So if I drop "va" from `^va|lid|`, next match selects all of "valid". The alternative is to leave that caret bare.
+None.
 
 ## Rules that must always hold
 1. My selections are in order and never overlap. Those that collide merge before any edit, and merging neither drops nor adds selected text.
-2. No character is deleted twice, and none is deleted unless it was selected or a caret deleted over it.
+2. No character is deleted twice, and none is deleted unless it was selected, a caret deleted over it, or it went with a line that I deleted.
 3. If I apply the returned edits to my own copy of the text, I get the editor's text.
 4. A keystroke lands at every caret, once.
 5. A paste of text with exactly one line per caret is dealt out in order. Any other text goes whole to each.
@@ -14,16 +14,18 @@
 8. Copying, and then pasting the copied pieces straight back, leaves the text exactly as it was.
 9. A byte order mark that starts my text is never selected, deleted or moved.
 10. A rectangle never skips a line that has text in its columns.
-11. Once I've skipped or dropped some text, no match includes any of it until I take that back or the search ends.
+11. Once I've skipped or dropped some text, no match includes any of it until I take that back or the search ends. A caret's own word isn't a match, and is selected whole even if part of it was passed over.
 12. All matches selects exactly what pressing next match until nothing changes would.
 13. Take back puts me exactly where I was before that step.
+14. When I delete lines, every line that a caret or a selection is on goes.
+15. Every other line keeps its text, and stays a line of its own, in the same order.
 
 ## Other rules
 - Selections that hold text don't collide by touching, so both halves of "abab" can be selected as matches. A caret that touches a selection does.
 - A selection absorbs one that's inside it. Two that partly overlap face the way that the earlier one did. Of carets that land on one place, the first keeps its preferred column.
 - Left and right take a selection to its own start or end. Other motions start from its caret.
 - Up from the first line goes to the start of the text, and down from the last line to its end. No caret is added beyond those lines.
-- Moving up or down keeps the preferred column, and a rectangle sets it to the column where the drag ended. Typing, deleting and other motions forget it.
+- Moving up or down keeps the preferred column, and so does deleting lines. A rectangle sets it to the column where the drag ended. Typing, other deletes and other motions forget it.
 - A column inside a tab or a wide character goes to its nearer side, or to its left side from the middle.
 - If that leaves a line of a rectangle with nothing selected, its leftmost character that fills a column between the edges is selected whole, facing the way of the drag. The left edge's column is between them, and the right edge's isn't. An invisible character counts as something selected, so columns 0 to 1 of an escape and a tab select just the escape.
 - A rectangle leaves out a line that's too short to reach it. But if it selects nothing on any line, as in a straight drag down, every line gets a caret.
@@ -40,5 +42,6 @@
 - A paste's final line break doesn't start another line, so "a\nb\n" is dealt out to two carets but goes whole to three. With a single caret nothing is dealt out, so a pasted line keeps its line break.
 - Pasted pieces replace the selections in order, exactly as given, if there's one for each. Any other number of them is an ordinary paste of their clipboard text, or an empty paste if they have none.
 - A caret with nothing selected copies an empty text, and cuts nothing.
+- Deleting lines removes each run of neighboring lines in one edit. It leaves a byte order mark that starts the text, even if every line goes. One that starts the first remaining line stays too, and is then the text's mark.
 - If an edit joins characters around a caret, the caret goes to the end of the joined character.
 - A tab is 4 columns wide unless the caller sets it, from 1 to 10,000.
