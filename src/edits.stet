@@ -122,10 +122,7 @@ pub fn replace_selections(
     Edit { start: selection.start(), end: selection.end(), text: pieces[index] }
   })
 
-  edits = all.filter(change => change.start < change.end or not change.text.is_empty())
-  proof land_in_order(all, text.size)
-  text = splice(text, edits)
-  carets = carets_after(text, all)
+  (edits, carets) = make(edit text, all)
   prove every index, selection in selections.items {
     lands_on(text, edits, selection, carets[index])
   } by {
@@ -137,6 +134,18 @@ pub fn replace_selections(
   selections = SelectionSet(carets, selections.primary)
   proof carets_merge(selections, unmerged, unmerged[(old selections).primary])
   edits
+}
+
+// Makes the edits. Returns those that remove or insert something, and a caret at the end of each
+// one's text, including the others'.
+pub fn make(edit text: Text, all: [Edit]) -> (List<Edit>, List<Selection>) {
+  proved require are_in_order(all)
+  proved require every change in all { is_stop(text, change.start) and is_stop(text, change.end) }
+
+  edits = all.filter(change => change.start < change.end or not change.text.is_empty())
+  proof land_in_order(all, text.size)
+  text = splice(text, edits)
+  (edits, carets_after(text, all))
 }
 
 fn splice(text: Str, edits: [Edit]) -> Text {
