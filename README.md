@@ -32,6 +32,7 @@ demo/main.stet shows more, with the text after each step: `stet build demo/main.
 | `:paste_pieces(pieces)` | Gives each selection its own piece, line breaks and all, if there's exactly one for each. Otherwise it's a `:paste` of the pieces' clipboard text, or of "" if they have none. |
 | `:copy_selected`, `:cut_selected` | Returns each selection's text. A cut also deletes it. |
 | `:delete(motion)` | Deletes what each selection holds, and what each caret would move over. Backspace is `:delete(:left)`. |
+| `:delete_lines` | Deletes every line that a caret or a selection is on, and keeps each caret in its column. See [Deleting lines](#deleting-lines). |
 | `:move(motion)`, `:extend(motion)` | Moves every caret, or extends every selection as Shift does. |
 | `:add_above`, `:add_below` | Each caret adds another on the next line, in its preferred column. |
 | `:select(region)`, `:add(region)` | Selects a region, in place of the other selections or as well as them. |
@@ -82,6 +83,12 @@ A *search* is an unbroken run of `:add_next_match`, `:add_all_matches`, `:skip_m
 - **Its steps,** for `:take_back`, which restores the two things above as well as the selections. Only what each step changed is kept, so the memory grows with the steps plus the matches.
 
 Neither a skip nor a drop removes the only selection. If the primary one is removed and no new match takes its place, the one before it becomes primary, or the last if it was the first.
+
+## Deleting lines
+`:add_all_matches` and then `:delete_lines` remove every line that has a match.
+- **Which lines go.** A selection is on every line from its start to its end, whichever way it faces. But if it holds text and ends at the very start of a line, it isn't on that one.
+- **Line breaks.** A line goes with its line break. The text's last line has none, so if it goes, the line that's now last loses its own. After a final line break comes an empty last line. If every line goes, one empty line is left.
+- **Carets.** Each selection becomes a bare caret on the first remaining line below the lines that it was on, or on the last line if there's none. It goes to its preferred column, or else to the column that its caret was in, and still prefers that column afterward. The primary selection's caret stays the primary one.
 
 ## Choosing a paste
 The system's clipboard holds plain text, which can't tell a piece's own line breaks from those between pieces. So keep the outcome of the last copy or cut, and paste its pieces for as long as the clipboard still holds its text.

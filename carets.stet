@@ -7,6 +7,7 @@ import ./src/characters
 import ./src/clipboard
 import ./src/columns
 import ./src/edits
+import ./src/line_deletion
 import ./src/matches
 import ./src/motions
 import ./src/regions
@@ -40,6 +41,11 @@ pub type Command =
   // Deletes what each selection holds, and what each caret would move over. Backspace is
   // `:delete(:left)`.
   | delete(Motion)
+
+  // Deletes every line that a caret or a selection is on. A selection that holds text isn't on a
+  // line if it ends at the very start of it. Each becomes a caret on the first line that remains
+  // below it, or else on the last line, and keeps its column as moving down would.
+  | delete_lines
 
   // Moves every caret, and deselects. Left and right take a selection to its own start or end.
   | move(Motion)
@@ -233,7 +239,7 @@ pub fn Editor.apply(edit self, command: Command) -> ignorable Outcome {
       edits.replace_each(result.edits, before, pieces.map(piece => piece.bytes))
     :paste_pieces(pieces) => is_paste_of(result.edits, before, clipboard.text_of(pieces) else "")
     :cut_selected => edits.replace_each(result.edits, before, before.map(_ => "".bytes))
-    :delete(_) => result.edits.all(change => change.text.is_empty())
+    :delete(_) | :delete_lines => result.edits.all(change => change.text.is_empty())
     else => result.edits.is_empty()
   }
 
@@ -300,7 +306,7 @@ pub fn Editor.apply(edit self, command: Command) -> ignorable Outcome {
     :take_back if (old @search).has_steps() => (old @search).leads_back_to(old @set, @search, @set)
     :take_back => identical(self, old self)
     :keep_primary => result.selections == [before[(old self).primary()]]
-    :insert(_) | :paste(_) | :paste_pieces(_) | :cut_selected | :delete(_) => true
+    :insert(_) | :paste(_) | :paste_pieces(_) | :cut_selected | :delete(_) | :delete_lines => true
     :move(_) | :extend(_) => true
   }
 
@@ -326,6 +332,7 @@ pub fn Editor.apply(edit self, command: Command) -> ignorable Outcome {
       changes = @insert("")
     }
     :delete(motion) => changes = @delete(motion)
+    :delete_lines => changes = line_deletion.delete(edit @text, @tab_width, edit @set)
     :move(motion) => @move(motion, :move)
     :extend(motion) => @move(motion, :extend)
     :add_above => motions.add_carets(@text, @tab_width, edit @set, :backward)

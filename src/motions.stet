@@ -305,6 +305,23 @@ fn vertical_targets(
   targets
 }
 
+// Moves each caret along its own line to its preferred column, if it has one.
+pub fn align(text: Str, tab_width: TabWidth, edit carets: [Selection]) {
+  proved require are_in(carets, text)
+
+  var done: Size = 0, aims = List<Aim>()
+  while carets.get(done) is some(first) {
+    line = lines.around(text, first.head)
+    aims.clear()
+    while carets.get(done) is some(caret) and line.has(caret.head) {
+      if caret.preferred_column is some(column) { aims.push(Aim { index: done, column }) }
+      done += 1
+    }
+
+    place(Ruler(text, line, tab_width), edit aims, edit carets)
+  }
+}
+
 // The column that the target at `index` should be in.
 data Aim { index: Size, column: Int }
 

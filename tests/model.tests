@@ -70,6 +70,7 @@ pub fn Model.apply(edit self, command: Command) {
       @settle(@selections.map(each => if is_caret(each) { @extended(each, motion) } else { each }))
       @replace([""])
     }
+    :delete_lines => @delete_lines()
     :move(motion) => @settle(@selections.map(each => @moved(each, motion)))
     :extend(motion) => @settle(@selections.map(each => @extended(each, motion)))
     :add_above => @add_carets(-1)
@@ -165,6 +166,40 @@ fn Model.replace(edit self, pieces: [Text]) {
   }
 
   @settle(ends.map(end => caret(@stops().filter(stop => stop.offset >= end)[0].offset)))
+}
+
+fn Model.is_on(self, selection: Selection, line: Int) -> Bool {
+  ends_at_its_start = not is_caret(selection) and high(selection) == @offset_at(line, 0)
+  @stop_at(low(selection)).line <= line <= @stop_at(high(selection)).line and not ends_at_its_start
+}
+
+fn Model.delete_lines(edit self) {
+  all = List.filled_by(@last_line() + 1, line => line)
+  kept = all.filter(line => not @selections.any(each => @is_on(each, line)))
+  goals = @selections.map(each => {
+    below = kept.find_where(line => line > @stop_at(low(each)).line)
+    Point {
+      line: below else max(kept.size - 1, 0),
+      column: each.preferred_column else @stop_at(each.head).column,
+    }
+  })
+
+  // Each character that goes is an edit, and those of neighboring lines are joined.
+  for stop in @stops() {
+    is_last_break = stop.line == kept.last() and stop.next.ends_with("\n")
+    if stop.next == "" or (kept.has(stop.line) and not is_last_break) { continue }
+    end = stop.offset + stop.next.size
+    if edit @edits.last() is some(last) and last.end == stop.offset and not is_last_break {
+      last.end = end
+    } else {
+      @edits.push(Edit { start: stop.offset, end, text: "" })
+    }
+  }
+
+  for change in reverse @edits { @text = "{@text[..change.start]}{@text[change.end..]}" }
+  @settle(goals.map(goal => {
+    Selection { ..caret(@offset_at(goal.line, goal.column)), preferred_column: goal.column }
+  }))
 }
 
 fn Model.stops(self) -> List<Stop> {

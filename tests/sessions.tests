@@ -57,7 +57,7 @@ fn region_of(edit rng: random.Rng) -> Region {
 // Commands that add carets are favored, and so are short motions, or few carets would survive.
 fn command_of(edit rng: random.Rng, carets: Size) -> Command {
   motion = Motion.all[rng.below(if rng.below(3) == 0 { Motion.all.size } else { 4 })]
-  match rng.below(27) {
+  match rng.below(28) {
     0 | 1 => :insert(text_of(edit rng, rng.below(3)))
     2 => :paste(text_of(edit rng, rng.below(5)))
     3 => :paste(List.filled_by(carets, _ => text_of(edit rng, rng.below(2))).join("\n"))
@@ -74,6 +74,7 @@ fn command_of(edit rng: random.Rng, carets: Size) -> Command {
     23 => :paste_pieces(List.filled_by(carets, _ => text_of(edit rng, rng.below(3))))
     24 => :paste_pieces(List.filled_by(rng.below(4), _ => text_of(edit rng, rng.below(3))))
     25 => search_command_of(edit rng)
+    26 => :delete_lines
     else => :keep_primary
   }
 }
