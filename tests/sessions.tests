@@ -173,6 +173,58 @@ test "it agrees from any selections that are set, with any preferred columns" (s
   }
 }
 
+// The harms of deleting lines, stated with no help from the model.
+fn check_line_deletion(before: Editor, after: Editor) {
+  start = if before.text.starts_with(mark) { mark.size } else { 0 }
+  var is_touched = List.filled(before.text.count("\n") + 1, false)
+  for each in before.selections() {
+    for at in each.start()..max(each.end(), each.start() + 1) {
+      is_touched[before.text.bytes[..at].count(byte => byte == '\n')] = true
+    }
+  }
+
+  var kept = List<Text>()
+  for number, line in lines_in(before.text[start..]) {
+    if not is_touched[number] { kept.push(line) }
+  }
+
+  expect lines_in(after.text[start..]) == if kept.is_empty() { [""] } else { kept }
+}
+
+fn lines_in(text: Str) -> List<Text> {
+  text.replace("\r\n", "\n").split('\n').map(line => copy line)
+}
+
+fn delete_lines_of(text: Str, wanted: [Selection], primary: Size) {
+  var editor = Editor(text), model = Model(text)
+  editor.set_selections(wanted, primary)
+  model.set_selections(wanted, primary)
+  for _ in 0..2 {
+    before = copy editor
+    apply_to_both(edit editor, edit model, :delete_lines)
+    check_line_deletion(before, editor)
+  }
+}
+
+test "deleting lines removes those that any selections are on, and keeps the rest" (seed: u64) {
+  var rng = random.new(seed)
+  text = document_of(edit rng, rng.below(60))
+  wanted = selections_of(edit rng, text)
+  delete_lines_of(text, wanted, rng.below(wanted.size))
+}
+
+test "it does so for every selection and caret in a few short lines" {
+  text = each("a\n\nb\r\nc", "\n\r\n\n", "a\r\r\n\nb\r", "{mark}\n{mark}a\n{mark}")
+  boundaries = boundaries_of(text)
+  for anchor in boundaries {
+    for head in boundaries {
+      for other in boundaries {
+        delete_lines_of(text, [Selection { anchor, head }, Selection.caret(other)], 0)
+      }
+    }
+  }
+}
+
 test "a selection can be set at every boundary, and nowhere else" (seed: u64) {
   var rng = random.new(seed)
   text = document_of(edit rng, rng.below(20))
