@@ -135,6 +135,36 @@ fn many_matches() {
   check("renaming", editor.text.count("key = valid\n") == count - 1)
 }
 
+fn alternate_lines() {
+  Console.print("A match on every other one of {2 * count} lines")
+  var editor = Editor("\tlog(price)\r\n{row}\n".repeat(count))
+  editor.apply(:select(:caret(Point { line: 0, column: 4 })))
+  editor.apply(:add_all_matches)
+  _ = timed(edit editor, "delete lines", :delete_lines)
+  check("deleting", editor.text == "{row}\n".repeat(count))
+  check(
+    "landing",
+    editor.caret_points() == List.filled_by(count, line => Point { line, column: 7 }),
+  )
+
+  check("joining", timed(edit editor, "delete the rest", :delete_lines).edits.size == 1)
+  check("emptying", editor.text == "")
+}
+
+// Every caret lands on the one line that stays, from a long line above it or a short one below.
+fn onto_one_line() {
+  Console.print("{2 * count} carets whose lines go, and one long line that stays")
+  line = "a".repeat(2 * count)
+  var editor = Editor("{line}\n{line}{"\nb".repeat(count)}")
+  editor.set_selections(List.filled_by(2 * count, index => {
+    at = if index < count { index } else { editor.text.size - 2 * (index - count) }
+    Selection { ..Selection.caret(at), preferred_column: 2 * count - index }
+  }))
+
+  check("landing", timed(edit editor, "delete lines", :delete_lines).selections.size == 2 * count)
+  check("deleting", editor.text == line)
+}
+
 // The selected word occurs at every character of a longer word, and stands alone only after that.
 fn parts_of_a_word(letter: Str) {
   repeats = 5 * count
@@ -204,6 +234,8 @@ fn main() {
   near_matches("🇫🇷", "🇫")
   small_gaps()
   many_matches()
+  alternate_lines()
+  onto_one_line()
   parts_of_a_word("a")
   parts_of_a_word("e\u{301}")
   flags_as_whole_words()
