@@ -7,8 +7,8 @@ import ./lines
 import ./motions
 import ./selections { Selection, SelectionSet, are_apart, are_in }
 
-// Neighboring lines that all go, from the start of the first to the end of the last, without its
-// line break.
+// Neighboring lines that all go, from the start of the first to the LF that ends the last, or to
+// the end of the text.
 data Block { start: Size, end: Size }
 
 // Deletes the lines, and leaves each selection as a caret on the line that takes their place.
@@ -37,13 +37,15 @@ fn blocks_of(text: Str, selections: [Selection]) -> List<Block> {
 
   var blocks = List<Block>()
   for selection in selections {
-    reach = reach_of(text, selection)
+    // If a selection ends at the very start of a line, its last byte is on the line above.
+    reach = if selection.is_empty() { selection.head } else { selection.end() - 1 }
 
     // Finding a long line's ends again for each of its carets would take quadratic time.
     if blocks.last() is some(last) and reach <= last.end { continue }
 
-    (start, end) = (lines.start_of(text, selection.start()), lines.end_of(text, reach))
-    if blocks.last() is some(last) and start <= characters.step(text, last.end, :forward) {
+    start = lines.start_of(text, selection.start())
+    end = reach + text.bytes[reach..].find_or_end('\n')
+    if blocks.last() is some(last) and start <= last.end + 1 {
       blocks[blocks.size - 1].end = end
     } else {
       blocks.push(Block { start, end })
@@ -53,22 +55,13 @@ fn blocks_of(text: Str, selections: [Selection]) -> List<Block> {
   blocks
 }
 
-// Returns a place on the last line that the selection is on.
-fn reach_of(text: Str, selection: Selection) -> Size {
-  proved require selection.is_in(text)
-
-  end = selection.end()
-  ends_with_break = not selection.is_empty() and text[end - 1] == '\n'
-  if ends_with_break { characters.step(text, end, :backward) } else { end }
-}
-
 // A block goes with the line break after it. At the end of the text it takes the one before it
 // instead, if there is one.
 fn removal_of(text: Str, block: Block) -> Edit {
-  proved require is_stop(text, block.start) and is_stop(text, block.end)
+  proved require is_stop(text, block.start)
 
   if block.end < text.size {
-    Edit { start: block.start, end: characters.step(text, block.end, :forward), text: "" }
+    Edit { start: block.start, end: block.end + 1, text: "" }
   } else {
     Edit { start: characters.step(text, block.start, :backward), end: block.end, text: "" }
   }
