@@ -251,6 +251,9 @@ pub fn Editor.apply(edit self, command: Command) -> ignorable Outcome {
     }
   }
 
+  // Every line that a selection is on goes, and every other stays a line of its own.
+  claim if command is :delete_lines { line_deletion.are_removed(old @text, before, result.edits) }
+
   claim if command is :copy_selected | :cut_selected {
     are_copies(result.copied, before, old @text)
   } else {
@@ -272,6 +275,8 @@ pub fn Editor.apply(edit self, command: Command) -> ignorable Outcome {
       swept = motions.moved(old @text, @tab_width, old @set, motion, :extend_carets)
       edits.leave_carets(@text, result.edits, swept, @set)
     }
+    :delete_lines =>
+      result.selections.all(caret => caret.is_empty() and caret.preferred_column is not none)
     else => true
   }
 

@@ -309,6 +309,12 @@ fn vertical_targets(
 pub fn align(text: Str, tab_width: TabWidth, edit carets: [Selection]) {
   proved require are_in(carets, text)
 
+  claim are_in(carets, text) and carets.size == old carets.size
+  claim every index, caret in carets {
+    caret.preferred_column == (old carets)[index].preferred_column
+      and if (old carets)[index].is_empty() { caret.is_empty() }
+  }
+
   var done: Size = 0, aims = List<Aim>()
   while carets.get(done) is some(first) {
     line = lines.around(text, first.head)
