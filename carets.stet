@@ -254,6 +254,11 @@ pub fn Editor.apply(edit self, command: Command) -> ignorable Outcome {
   // Every line that a selection is on goes, and every other stays a line of its own.
   claim if command is :delete_lines { line_deletion.are_removed(old @text, before, result.edits) }
 
+  // Whichever lines go, none is cut short or joined to another.
+  claim if command is :delete_lines {
+    every change in result.edits { line_deletion.takes_whole_lines(old @text, change) }
+  }
+
   claim if command is :copy_selected | :cut_selected {
     are_copies(result.copied, before, old @text)
   } else {
@@ -268,6 +273,7 @@ pub fn Editor.apply(edit self, command: Command) -> ignorable Outcome {
   }
 
   // An edit leaves a caret where each selection was. A delete first selects what it will remove.
+  // Deleting lines leaves carets that prefer a column, but where they are is only tested.
   claim match command {
     :insert(_) | :paste(_) | :paste_pieces(_) | :cut_selected =>
       edits.leave_carets(@text, result.edits, old @set, @set)

@@ -34,6 +34,16 @@ pub spec fn are_removed(text: [u8], selections: [Selection], changes: [Edit]) ->
   }
 }
 
+// Says that the edit leaves no part of a line behind, and doesn't join two lines.
+pub spec fn takes_whole_lines(text: [u8], change: Edit) -> Bool {
+  is_from_start = lines.is_start(text, change.start)
+  if change.end == text.size {
+    is_from_start or lines.is_end(text, change.start)
+  } else {
+    is_from_start and lines.is_start(text, change.end)
+  }
+}
+
 // Neighboring lines that all go, from the start of the first to the LF that ends the last, or to
 // the end of the text.
 data Block { start: Size, end: Size }
@@ -60,6 +70,7 @@ pub fn delete(edit text: Text, tab_width: TabWidth, edit set: SelectionSet) -> L
   proved require are_in(set.items, text)
 
   claim are_removed(old text, (old set).items, result)
+  claim every change in result { takes_whole_lines(old text, change) }
   claim edits.are_in_order(result)
   claim edits.applied((old text).bytes, result) is some(bytes) and bytes == text.bytes
   claim every change in result {
@@ -131,7 +142,7 @@ fn blocks_of(text: Str, selections: [Selection]) -> List<Block> {
 fn removal_of(text: Str, block: Block) -> Edit {
   proved require block.is_in(text)
 
-  claim is_removal_of(text, block, result)
+  claim is_removal_of(text, block, result) and takes_whole_lines(text, result)
 
   if block.end < text.size {
     Edit { start: block.start, end: block.end + 1, text: "" }
