@@ -113,7 +113,7 @@ An offset counts bytes of UTF-8. A `Point { line, column }` is a place on a fixe
 
 A byte order mark at the very start of the text stays in the text and counts in offsets, but the text and its first line start after it, so no caret or anchor is ever before it. In `set_selections`, offset 0 stands for the place after it. That also goes for a mark that an edit brings to the start. Anywhere else, it's an ordinary invisible character.
 
-A command takes time roughly in proportion to the text and the carets. On one machine, a keystroke took 30 ms at 200,000 carets in 6 MB of text, and 70 ms at one caret in 100 MB, since an edit rebuilds the text. Selecting all of 200,000 matches took 30 ms, and taking that back under 1 ms. What's inserted counts once for each caret, and has no limit: 100 KB pasted whole at 5,000 carets made 500 MB of text, and took 1.4 GB of memory.
+A command takes time roughly in proportion to the text and the carets. On one machine, a keystroke took 30 ms at 200,000 carets in 6 MB of text, and 70 ms at one caret in 100 MB, since an edit rebuilds the text. Selecting all of 200,000 matches took 30 ms, and taking that back under 1 ms. Deleting their lines took 60 ms. What's inserted counts once for each caret, and has no limit: 100 KB pasted whole at 5,000 carets made 500 MB of text, and took 1.4 GB of memory.
 
 ## What's proved
 These hold for every call that returns. The claims are on `Editor` and its methods in carets.stet, on the functions in src/ that those claims name, and in proved.stet.
@@ -127,14 +127,16 @@ These hold for every call that returns. The claims are on `Editor` and its metho
 
 **Edits**
 - A command's edits never overlap, so no character is deleted twice. Applying them to the old text gives the editor's new text.
-- Typing, pasting and cutting replace each selection once, and edit nothing else. The other commands, apart from a delete, don't change the text.
-- A delete inserts nothing, and removes exactly what's selected and what each bare caret would move over by that motion.
+- Typing, pasting and cutting replace each selection once, and edit nothing else. The other commands, apart from `:delete` and `:delete_lines`, don't change the text.
+- A `:delete` inserts nothing, and removes exactly what's selected and what each bare caret would move over by that motion.
+- `:delete_lines` inserts nothing, and removes every line that a caret or a selection is on, with its line break. Every other line keeps its text, and keeps its line break unless no line remains after it. No line is cut short or joined to another.
 - With two or more carets, a `:paste` with exactly one line for each is dealt out in order. Any other `:paste` goes whole to each.
 - Pasted pieces replace their selections exactly, if there's one for each. Any other number is pasted as their clipboard text is. How that text is put together is only tested.
 - A copy or a cut returns exactly the text of each selection. Pasting a copy's pieces straight back leaves the text as it was.
 
 **Which selections survive**
-- An edit leaves a caret at the end of what replaced each selection, or at the end of a character that formed around that place, or after a byte order mark that now starts the text. It leaves no others, and the primary selection's caret stays the primary one.
+- An edit other than `:delete_lines` leaves a caret at the end of what replaced each selection, or at the end of a character that formed around that place, or after a byte order mark that now starts the text. It leaves no others, and the primary selection's caret stays the primary one.
+- `:delete_lines` leaves only bare carets, each with a preferred column. Where they land is only tested.
 - A copy changes nothing, and `:keep_primary` keeps just the primary selection.
 - Moving or extending takes each caret where the motion goes, and then merges those that collide. Moving left or right takes a selection to its own start or end instead.
 - Adding carets, a region or a match never loses a selection, though it may merge into another.
@@ -163,10 +165,11 @@ A failed check would panic. No input is known to fail one.
 - That a line's width and the size of an edited text don't overflow, which would take a text far too large for memory.
 
 ## What's only tested
-Generated sessions in tests/ compare the first seven with a plain model, or with the unicode package.
+Generated sessions in tests/ compare the first eight with a plain model, or with the unicode package.
 - That a caret is never inside a character of several code points, such as a flag, and that `set_selections` accepts every boundary and nothing else.
 - Where in its line a word ends, and so how much of the line deleting a word removes. Every assigned code point is tried inside a word.
 - Columns, apart from the rule for column 0 above: where in its line a caret lands by moving up or down or by being added, what a click, a drag or a rectangle selects, and `caret_points`.
+- The carets after `:delete_lines`: the line and column that each lands in, the column that it prefers, and which is the primary one.
 - That a rectangle never skips a line with text in its columns. Every pair of columns is also tried on short lines of tabs and narrow, wide and invisible characters.
 - That next match finds a match if there is one, and that it's the next one. So it's also only tested that all matches selects exactly what repeating next match would.
 - When a search takes only whole words, and which matches those are.
