@@ -83,7 +83,8 @@ pub fn delete(edit text: Text, tab_width: TabWidth, edit set: SelectionSet) -> L
   // Each caret keeps the column that moving down would aim for.
   aimed = motions.targets_of(text, tab_width, set.items, :down)
   blocks = blocks_of(text, set.items)
-  removals = blocks.map(block => removal_of(text, block))
+  var removals = List<Edit>()
+  for block in blocks { removals.push(removal_of(text, block)) }
   proof removing_blocks(text, set.items, blocks, removals)
   (changes, gaps) = edits.make(edit text, removals)
   prove every at: Int { edits.removes(changes, at) == edits.removes(removals, at) }
