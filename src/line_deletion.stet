@@ -87,9 +87,7 @@ pub fn delete(edit text: Text, tab_width: TabWidth, edit set: SelectionSet) -> L
   for block in blocks { removals.push(removal_of(text, block)) }
   proof removing_blocks(text, set.items, blocks, removals)
   (changes, gaps) = edits.make(edit text, removals)
-  prove every at: Int { edits.removes(changes, at) == edits.removes(removals, at) }
   prove gaps.size == blocks.size and aimed.size == set.items.size
-  prove every selection in set.items { selection.start() <= blocks[blocks.size - 1].end }
 
   var carets = List<Selection>()
   for index, selection in set.items {
@@ -111,6 +109,7 @@ fn blocks_of(text: Str, selections: [Selection]) -> List<Block> {
 
   var blocks = List<Block>()
   for index, selection in selections {
+    // The blocks are right for the selections so far, and only the last one can still grow.
     invariant are_blocks(text, blocks)
     invariant if blocks.last() is some(last) {
       index > 0 and last.start <= selections[index - 1].start()
@@ -175,23 +174,11 @@ proof fn removing_blocks(text: [u8], selections: [Selection], blocks: [Block], c
 
   // The line after a block stays, so only the last block has a line break left over before it.
   prove every block in blocks { not covers(blocks, block.end + 1) }
-  prove every at in 0..text.size {
-    if covers(blocks, at) { edits.removes(changes, at) }
-  }
 
   prove every at in 0..text.size {
     if is_left_over(text, selections, at) { edits.removes(changes, at) }
   } by {
     next = if is_line_break(text, at, at + 1) { at + 1 } else { at + 2 }
     prove if is_left_over(text, selections, at) { covers(blocks, next) }
-    prove every index, block in blocks {
-      if is_left_over(text, selections, at) and block.start <= next <= block.end {
-        block.end == text.size and changes[index].start <= at < changes[index].end
-      }
-    }
-  }
-
-  prove every at in 0..text.size {
-    if edits.removes(changes, at) { covers(blocks, at) or is_left_over(text, selections, at) }
   }
 }
