@@ -118,58 +118,64 @@ A command takes time roughly in proportion to the text and the carets. On one ma
 ## What's proved
 These hold for every call that returns. The claims are on `Editor` and its methods in carets.stet, on the functions in src/ that those claims name, and in proved.stet.
 
+The proofs leave out columns, apart from column 0. So it's only tested that a caret comes back to its column after a short line or a tab, and that a click or a drag selects the right place.
+
 **Selections**
 - There's always at least one selection, and the selections are in order and never overlap, before an edit and after it.
-- Every selection is inside the text, and never cuts a code point in two. It's never between a CR and its LF either, which rests on the check below.
+- Every selection is inside the text, and never cuts a code point in two. That it's never between a CR and its LF is [checked on every call](#whats-checked-at-run-time).
 - No caret or anchor is before a byte order mark that starts the text, and no command deletes or moves that mark.
-- Merging selects exactly the text that was selected before, drops no caret and adds none, and doesn't join selections that only touch. One that collides with no other is left as it is.
-- If `set_selections` succeeds, it has set the selections that were given, merged and kept after a leading byte order mark, and the primary one holds the one that was named. If it fails, it changes nothing. Given a primary index that's in range, it accepts any offsets that are at an end of the text or between printable ASCII characters.
+- After merging, exactly the same text is selected. Each caret is still there, or is part of a selection that it touched, and none is added. Two selections of text that only touch aren't joined, and one that collides with no other is left as it is.
+- `set_selections` either fails and changes nothing, or sets the selections that you gave, merged and kept after a leading byte order mark. The one that you named is then primary, or has merged into the primary one.
+- If the primary index is in range, `set_selections` accepts any offsets that are at an end of the text or between printable ASCII characters.
 
 **Edits**
 - A command's edits never overlap, so no character is deleted twice. Applying them to the old text gives the editor's new text.
 - Typing, pasting and cutting replace each selection once, and edit nothing else. The other commands, apart from `:delete` and `:delete_lines`, don't change the text.
-- A `:delete` inserts nothing, and removes exactly what's selected and what each bare caret would move over by that motion.
+- A `:delete` inserts nothing, and removes exactly what's selected and what each bare caret would move over by that motion. How far that is, for a word or for up or down, is only tested.
 - `:delete_lines` inserts nothing, and removes every line that a caret or a selection is on, with its line break. Every other line keeps its text, and keeps its line break unless no line remains after it. No line is cut short or joined to another.
 - With two or more carets, a `:paste` with exactly one line for each is dealt out in order. Any other `:paste` goes whole to each.
 - Pasted pieces replace their selections exactly, if there's one for each. Any other number is pasted as their clipboard text is. How that text is put together is only tested.
 - A copy or a cut returns exactly the text of each selection. Pasting a copy's pieces straight back leaves the text as it was.
 
 **Which selections survive**
-- An edit other than `:delete_lines` leaves a caret at the end of what replaced each selection, or at the end of a character that formed around that place, or after a byte order mark that now starts the text. It leaves no others, and the primary selection's caret stays the primary one.
-- `:delete_lines` leaves only bare carets, each with a preferred column. Where they land is only tested.
+- An edit other than `:delete_lines` leaves a caret at the end of what replaced each selection, and no others. A caret only goes further to get past a character that has formed around that place, or a byte order mark that now starts the text. The primary selection's caret stays the primary one.
+- `:delete_lines` leaves only bare carets, each with a preferred column. That each selection leaves one, and where it lands, is only tested.
 - A copy changes nothing, and `:keep_primary` keeps just the primary selection.
 - Moving or extending takes each caret where the motion goes, and then merges those that collide. Moving left or right takes a selection to its own start or end instead.
 - Adding carets, a region or a match never loses a selection, though it may merge into another.
 - `:add_above` and `:add_below` add a caret on the next line for each one that has such a line, and no others.
 
 **Searches**
-- A match that's added has exactly the primary selection's text, and none of it was selected or has been passed over. From a bare caret, next match and skip only widen bare carets, each within its line, and all matches does that first.
-- Text that a skip or a drop removes is passed over until that step is taken back or the search ends, and no other text is.
-- Apart from widening carets, all matches adds nothing but matches, changes no selection that holds text, and keeps the primary one.
-- A skip is a next match, and then a drop of the selection that was primary. A drop removes just the selection that's at its place, or the later of two, and never the only one. The primary one stays, or goes to its neighbor as described above. Which place a point stands for is only tested.
-- A step that changes the selections, and then a take back, leave the editor exactly as it was, with all that its search remembered. A step that doesn't change them changes nothing, and nor does a take back at the start of a search.
+- A match that's added has exactly the primary selection's text, and overlaps no text that's selected. Finding the matches, and keeping to whole words, is only tested.
+- No match overlaps text that was skipped or dropped, until that step is taken back or the search ends. The search remembers no other text as skipped or dropped.
+- If the primary selection is a bare caret, next match and skip can only grow bare carets into selections, each within its line. All matches does that first. That each caret gets its word is only tested.
+- After that, all matches adds nothing but matches, changes no selection that holds text, and keeps the primary one.
+- If the primary selection holds text, a skip is a next match, and then a drop of the selection that was primary.
+- A drop removes just the selection that's at its place, or the later of two that touch there, and never the only one. If it removes the primary one, the one before it becomes primary, or the last if it was the first.
+- After a step that changes the selections, take back leaves the editor exactly as it was before that step, with all that its search remembered. A step that doesn't change them changes nothing, and nor does a take back at the start of a search.
 - A copy or a refused `set_selections` keeps the search. After any other command that isn't part of one, or setting the selections, nothing of it is remembered.
 
 **Where a motion goes**
 - Left and right pass one character, as the unicode package counts them, unless the text ends there. Going left through a run of flags takes a shortcut that's only tested.
 - The start and end of a line or of the text are exact.
-- Up and down go to the next line, or from the first or last line to that end of the text. They keep a caret's preferred column, or set one, and other motions forget it.
-- A click or a drag in column 0, or left of it, is at the start of a line. So is a caret that prefers such a column, when it moves to the next line or is added there. For a rectangle, that's only tested.
+- Up and down go to the next line, or from the first or last line to that end of the text. After them a caret prefers the same column as before, or gets a preferred column if it had none. Other motions forget it.
+- A click in column 0, or left of it, goes to the start of a line, and so does such an end of a `:range`. That it's the right line is only tested.
+- A caret that prefers column 0, or one left of it, goes to the start of the next line when it moves or is added there.
 - A word motion gets somewhere unless the text ends there, and either stays in its line or passes just one line break.
 
 **Panics.** Every command ends, as do `set_selections` and `caret_points`. No call panics, except for running out of memory, or at the checks below. But your own code panics if it passes a negative offset, or a tab width that isn't from 1 to 10,000, so test one from outside with `Size.of` or `TabWidth.of`.
 
 ## What's checked at run time
 A failed check would panic. No input is known to fail one.
-- That the unicode package reads each line break as one character of its own. Unicode says so, but the package doesn't claim it, so its answers are checked on every call. test/large.stet tries every code point beside a line break.
+- That the unicode package reads each line break as one character of its own. Unicode says so, but the package doesn't claim it, so its answers are checked on every call. The rules above on where carets go and what's deleted rely on this wherever there's a line break. test/large.stet tries every code point beside a line break.
 - That a line's width and the size of an edited text don't overflow, which would take a text far too large for memory.
 
 ## What's only tested
 Generated sessions in tests/ compare the first eight with a plain model, or with the unicode package.
 - That a caret is never inside a character of several code points, such as a flag, and that `set_selections` accepts every boundary and nothing else.
-- Where in its line a word ends, and so how much of the line deleting a word removes. Every assigned code point is tried inside a word.
-- Columns, apart from the rule for column 0 above: where in its line a caret lands by moving up or down or by being added, what a click, a drag or a rectangle selects, and `caret_points`.
-- The carets after `:delete_lines`: the line and column that each lands in, the column that it prefers, and which is the primary one.
+- Where in its line a word ends, and so what a caret selects as its word, and how much deleting a word removes. Every assigned code point is tried inside a word.
+- Columns, apart from the rule for column 0 above: where in its line a caret lands by moving up or down or by being added, what a click, a drag or a rectangle selects, which place a `:drop`'s point stands for, and `caret_points`. For a rectangle, even column 0 is only tested.
+- The carets after `:delete_lines`: that each selection leaves one, the line and column that it lands in, the column that it prefers, and which is the primary one.
 - That a rectangle never skips a line with text in its columns. Every pair of columns is also tried on short lines of tabs and narrow, wide and invisible characters.
 - That next match finds a match if there is one, and that it's the next one. So it's also only tested that all matches selects exactly what repeating next match would.
 - When a search takes only whole words, and which matches those are.
