@@ -1,4 +1,4 @@
-import carets { Edit }
+import carets { Edit, Outcome }
 import ./pictures { after, editor_of, picture_of }
 
 test "a paste with one line for each caret is dealt out in order" {
@@ -93,4 +93,32 @@ test "pieces with no clipboard text are an empty paste" {
 
 test "selections that touch leave one caret when they're cut, which gets a line for each" {
   expect cut_and_pasted("^a|^b|") == "a\nb|"
+}
+
+test "whole lines that are cut and pasted elsewhere gain no blank lines" {
+  var editor = editor_of("|one\ntwo\nsix\nten")
+  editor.apply(:add_below)
+  editor.apply(:extend(:down))
+  cut = editor.apply(:cut_selected)
+  expect picture_of(editor) == "|six\nten" and cut.clipboard_text() == "one\ntwo\n"
+
+  editor.apply(:move(:down))
+  editor.apply(each(:paste_pieces(cut.copied), :paste("one\ntwo\n")))
+  expect picture_of(editor) == "six\none\ntwo\n|ten"
+}
+
+fn clipboard_of(copied: List<Text>) -> Text? {
+  Outcome { edits: [], selections: [], copied }.clipboard_text()
+}
+
+test "a piece that ends with a line break gets no other after it" {
+  expect clipboard_of(["a\r\n", "b\r\n"]) == "a\r\nb\r\n"
+  expect clipboard_of(["a\n", "b"]) == "a\nb"
+  expect clipboard_of(["a\n\n", "b"]) == "a\n\nb"
+  expect clipboard_of(["a\n", ""]) == "a\n\n"
+}
+
+test "whole lines go one to each caret, or else all of them to each" {
+  expect after("|1\n|2", [:paste_pieces(["a\n", "b\n"])]) == "a\n|1\nb\n|2"
+  expect after("|1\n|2\n|3", [:paste_pieces(["a\n", "b\n"])]) == "a\nb\n|1\na\nb\n|2\na\nb\n|3"
 }
