@@ -107,6 +107,11 @@ pub data Outcome {
 pub fn Outcome.clipboard_text(self) -> Text? {
   claim never panics
 
+  // Other programs get whole lines exactly as they were copied.
+  claim if clipboard.are_whole_lines(@copied) {
+    (result else "").bytes == clipboard.end_to_end(@copied)
+  }
+
   clipboard.text_of(@copied)
 }
 
@@ -270,6 +275,13 @@ pub fn Editor.apply(edit self, command: Command) -> ignorable Outcome {
     @text == old @text
   } by {
     edits.rewriting_changes_nothing((old @text).bytes, result.edits)
+  }
+
+  // Whole lines that are pasted at one caret give exactly those lines.
+  claim if command is :paste_pieces(pieces) and clipboard.are_whole_lines(pieces) {
+    if before.size == 1 {
+      edits.replace_each(result.edits, before, [clipboard.end_to_end(pieces)])
+    }
   }
 
   // An edit leaves a caret where each selection was. A delete first selects what it will remove.

@@ -24,8 +24,18 @@ proof fn lines_are_utf8(bytes: [u8]) {
   if feed < bytes.size { lines_are_utf8(bytes[feed + 1..]) }
 }
 
+// Says that each piece is one or more lines, each with its line break.
+pub spec fn are_whole_lines(pieces: [Text]) -> Bool {
+  every piece in pieces { piece.size > 0 and piece[piece.size - 1] == '\n' }
+}
+
+// The pieces one after another, with nothing between them.
+pub spec fn end_to_end(pieces: [Text]) -> [u8] { pieces.flat_map(piece => piece.bytes) }
+
 // Puts each piece on a line of its own, or returns none if no piece has any text.
 pub fn text_of(pieces: [Text]) -> Text? {
+  claim if are_whole_lines(pieces) { (result else "").bytes == end_to_end(pieces) }
+
   if pieces.all(piece => piece.is_empty()) { return none }
   if pieces is [only] { return only }
   var joined = ""

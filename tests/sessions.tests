@@ -173,6 +173,24 @@ test "it agrees from any selections that are set, with any preferred columns" (s
   }
 }
 
+// Pieces may be empty, or hold any number of line breaks, with or without one at the end.
+test "the clipboard text has each piece's lines, and no others" (seed: u64) {
+  var rng = random.new(seed)
+  copied = List.filled_by(2 + rng.below(4), _ => text_of(edit rng, rng.below(4)))
+  text = Outcome { edits: [], selections: [], copied }.clipboard_text()
+  expect (text is none) == copied.all(piece => piece.is_empty())
+  if text is some(joined) {
+    expect pasted_lines_in(joined) == copied.flat_map(piece => pasted_lines_in(piece))
+  }
+}
+
+// A final line break doesn't start another line, but an empty text is one.
+fn pasted_lines_in(text: Str) -> List<Text> {
+  var lines = lines_in(text)
+  if text.ends_with("\n") { lines.pop() }
+  lines
+}
+
 // The harms of deleting lines, stated with no help from the model.
 fn check_line_deletion(before: Editor, after: Editor) {
   start = if before.text.starts_with(mark) { mark.size } else { 0 }
