@@ -48,7 +48,7 @@ A motion is `:left`, `:right`, `:up`, `:down`, `:word_left`, `:word_right`, `:li
 Every command returns an `Outcome`:
 - `edits` are in order, and all of their offsets are in the text as it was before the command. If you keep your own copy of the text, apply them from the last to the first.
 - `selections` are in order, in the new text. Each has an `anchor`, and a `head` where its caret is.
-- `copied` has each selection's text, after a copy or a cut. `clipboard_text()` joins those with line breaks, or returns none if no text was copied.
+- `copied` has each selection's text, after a copy or a cut. `clipboard_text()` joins those with line breaks, or returns none if no text was copied. A piece that already ends with a line break gets no other after it.
 
 An Editor also has `text`, `selections()`, `primary()`, and `caret_points()` for drawing. `set_selections(selections, primary)` sets them by offset, and fails if one is outside the text or inside a character. An Editor is an ordinary value, so for undo you can keep a copy.
 
@@ -106,7 +106,7 @@ fn paste_command(clipboard: Str, last_copy: Outcome?) -> Command {
 }
 ```
 
-A cut can leave fewer carets than pieces, since selections that touch leave just one. Pasting those pieces back is then an ordinary paste, with a line break between them.
+A cut can leave fewer carets than pieces, since selections that touch leave just one. Pasting those pieces back is then an ordinary paste of their clipboard text. So whole lines come back as they were, but "ab" and "ab" get a line break between them.
 
 ## Offsets and columns
 An offset counts bytes of UTF-8. A `Point { line, column }` is a place on a fixed-width screen, counted from 0. A tab runs to the next tab stop, and a wide character takes two columns. Lines end with LF or CR LF, and aren't wrapped. A character is what a person sees as one, such as a letter with its accents, or a flag.
@@ -134,7 +134,8 @@ The proofs leave out columns, apart from column 0. So it's only tested that a ca
 - A `:delete` inserts nothing, and removes exactly what's selected and what each bare caret would move over by that motion. How far that is, for a word or for up or down, is only tested.
 - `:delete_lines` inserts nothing, and removes every line that a caret or a selection is on, with its line break. Every other line keeps its text, and keeps its line break unless no line remains after it. No line is cut short or joined to another.
 - With two or more carets, a `:paste` with exactly one line for each is dealt out in order. Any other `:paste` goes whole to each.
-- Pasted pieces replace their selections exactly, if there's one for each. Any other number is pasted as their clipboard text is. How that text is put together is only tested.
+- Pasted pieces replace their selections exactly, if there's one for each. Any other number is pasted as their clipboard text is.
+- If every piece ends with a line break, the clipboard text is exactly those pieces, and so is what pasting them at one caret inserts. How other pieces are joined is only tested.
 - A copy or a cut returns exactly the text of each selection. Pasting a copy's pieces straight back leaves the text as it was.
 
 **Which selections survive**
@@ -180,6 +181,6 @@ Generated sessions in tests/ compare the first eight with a plain model, or with
 - That next match finds a match if there is one, and that it's the next one. So it's also only tested that all matches selects exactly what repeating next match would.
 - When a search takes only whole words, and which matches those are.
 - Which way a merged selection faces, and which preferred column it keeps.
-- That pasting `clipboard_text()` gives each caret its own piece back, if no piece has a line break.
+- That the clipboard text has each piece's lines and no others, and that pasting it gives each caret its own piece back, if no piece has a line break.
 - That a search's steps keep only what they changed. Every pair of short lists of selections is tried, and the memory itself was only measured by hand.
 - The time that a command takes. test/large.stet runs large and awkward inputs, and fails if one is slow.

@@ -103,7 +103,8 @@ pub data Outcome {
   copied: List<Text>,
 }
 
-// Returns the copied text with a line for each selection, or none if no text was copied.
+// Returns the copied text, in which each selection starts a line, or none if no text was copied. A
+// piece that ends with a line break gets no other after it.
 pub fn Outcome.clipboard_text(self) -> Text? {
   claim never panics
 

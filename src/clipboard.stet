@@ -32,7 +32,7 @@ pub spec fn are_whole_lines(pieces: [Text]) -> Bool {
 // The pieces one after another, with nothing between them.
 pub spec fn end_to_end(pieces: [Text]) -> [u8] { pieces.flat_map(piece => piece.bytes) }
 
-// Puts each piece on a line of its own, or returns none if no piece has any text.
+// Starts each piece on a line of its own, or returns none if no piece has any text.
 pub fn text_of(pieces: [Text]) -> Text? {
   claim if are_whole_lines(pieces) { (result else "").bytes == end_to_end(pieces) }
 
@@ -41,6 +41,7 @@ pub fn text_of(pieces: [Text]) -> Text? {
   var joined = ""
   for index, piece in pieces {
     joined.add(piece)
+    if piece.ends_with("\n") { continue }
 
     // An empty last line only counts if it has a line break.
     if index == pieces.size - 1 and not piece.is_empty() { break }

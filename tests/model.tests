@@ -115,10 +115,15 @@ fn lines_of(pasted: Str) -> List<Text> {
   lines
 }
 
-// Several pieces each get a line break, but the last keeps it only if its line is empty.
+// Several pieces each get a line break if they lack one, but the last only if it's empty.
 fn clipboard_of(pieces: [Text]) -> Text {
   if pieces.size == 1 or pieces.join("") == "" { return pieces.join("") }
-  lines = pieces.map(piece => piece + if piece.ends_with("\r") { "\r\n" } else { "\n" })
+  lines = pieces.map(piece => match piece.bytes.last() {
+    some('\n') => copy piece
+    some('\r') => piece + "\r\n"
+    else => piece + "\n"
+  })
+
   last = pieces.size - 1
   if pieces[last] == "" { lines.join("") } else { lines[..last].join("") + pieces[last] }
 }
