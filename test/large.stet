@@ -88,6 +88,32 @@ fn flags() {
   try_each_motion(editor)
 }
 
+// Where each of these characters starts depends on the one before it.
+fn leftward_through(character: Str, is_word: Bool) {
+  repeats = count / 2
+  Console.print("Going left through {repeats} times {character}")
+  text = character.repeat(repeats)
+  boundaries = List.filled_by(repeats + 1, index => Selection.caret(index * character.size))
+  var at_end = Editor(text), after_each = Editor(text)
+  at_end.apply(:move(:text_end))
+  after_each.set_selections(boundaries[1..])
+
+  word = Selection { anchor: if is_word { 0 } else { text.size }, head: text.size }
+  check("moving", quickly(at_end, :move(:word_left)).selections() == boundaries[..1])
+  check("selecting", quickly(at_end, :add_next_match).selections() == [word])
+  check("deleting", quickly(at_end, :delete(:word_left)).text == "")
+  check("moving each", quickly(after_each, :move(:left)).selections() == boundaries[..repeats])
+  check("deleting each", quickly(after_each, :delete(:left)).text == "")
+}
+
+// Returns the editor after a command that has to take less than a second.
+fn quickly(take editor: Editor, command: Command) -> Editor {
+  start = Clock.monotonic()
+  _ = timed(edit editor, "{command}", command)
+  check("the time for {command}", Clock.monotonic() - start < 1s)
+  editor
+}
+
 // The selection is a run of `unit` and then `start`, which is the first part of a unit. So it
 // nearly matches all along a longer run, and really matches only at that run's end.
 fn near_matches(unit: Str, start: Str) {
@@ -230,6 +256,8 @@ fn main() {
   many_lines()
   one_word()
   flags()
+  for syllable in ["कु", "কু", "ကို", "កុ"] { leftward_through(syllable, is_word: true) }
+  leftward_through("👩\u{200d}\u{200d}", is_word: false)
   near_matches("e\u{301}", "e")
   near_matches("🇫🇷", "🇫")
   small_gaps()
