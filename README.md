@@ -113,7 +113,7 @@ An offset counts bytes of UTF-8. A `Point { line, column }` is a place on a fixe
 
 A byte order mark at the very start of the text stays in the text and counts in offsets, but the text and its first line start after it, so no caret or anchor is ever before it. In `set_selections`, offset 0 stands for the place after it. That also goes for a mark that an edit brings to the start. Anywhere else, it's an ordinary invisible character.
 
-A command takes time roughly in proportion to the text and the carets. On one machine, a keystroke took 30 ms at 200,000 carets in 6 MB of text, and 70 ms at one caret in 100 MB, since an edit rebuilds the text. Selecting all of 200,000 matches took 30 ms, and taking that back under 1 ms. Deleting their lines took 60 ms. What's inserted counts once for each caret, and has no limit: 100 KB pasted whole at 5,000 carets made 500 MB of text, and took 1.4 GB of memory.
+A command takes time roughly in proportion to the text and the carets, whatever the characters are. On one machine, a keystroke took 30 ms at 200,000 carets in 6 MB of text, and 70 ms at one caret in 100 MB, since an edit rebuilds the text. Selecting all of 200,000 matches took 30 ms, and taking that back under 1 ms. Deleting their lines took 60 ms. What's inserted counts once for each caret, and has no limit: 100 KB pasted whole at 5,000 carets made 500 MB of text, and took 1.4 GB of memory.
 
 ## What's proved
 These hold for every call that returns. The claims are on `Editor` and its methods in carets.stet, on the functions in src/ that those claims name, and in proved.stet.
@@ -157,7 +157,7 @@ The proofs leave out columns, apart from column 0. So it's only tested that a ca
 - A copy or a refused `set_selections` keeps the search. After any other command that isn't part of one, or setting the selections, nothing of it is remembered.
 
 **Where a motion goes**
-- Left and right pass one character, as the unicode package counts them, unless the text ends there. Going left through a run of flags takes a shortcut that's only tested.
+- Left and right pass one character, as the unicode package counts them, unless the text ends there. Going left takes a shortcut in a run of flags, and where the last 32 bytes have no ASCII in them. That it finds the same characters there is only tested.
 - The start and end of a line or of the text are exact.
 - Up and down go to the next line, or from the first or last line to that end of the text. After them a caret prefers the same column as before, or gets a preferred column if it had none. Other motions forget it.
 - A click in column 0, or left of it, goes to the start of a line, and so does such an end of a `:range`. That it's the right line is only tested.
@@ -183,4 +183,4 @@ Generated sessions in tests/ compare the first eight with a plain model, or with
 - Which way a merged selection faces, and which preferred column it keeps.
 - That the clipboard text has each piece's lines and no others, and that pasting it gives each caret its own piece back, if no piece has a line break.
 - That a search's steps keep only what they changed. Every pair of short lists of selections is tried, and the memory itself was only measured by hand.
-- The time that a command takes. test/large.stet runs large and awkward inputs, and fails if one is slow.
+- The time that a command takes. test/large.stet runs large and awkward inputs, and test/patterns.stet runs texts that repeat up to three kinds of code point. Each fails if a command is slow.

@@ -2,9 +2,9 @@
 // is a joined emoji, a flag or a CR LF. A boundary is an offset between two characters. A byte
 // order mark that starts the text isn't one of its characters, so the first boundary is after that.
 //
-// Flags are pairs of letters, so finding where one starts means counting back through its whole run
-// of flags. These functions start from a known boundary, so that a long run doesn't take quadratic
-// time.
+// To find where a character starts, the unicode package reads back through any run of flags, joined
+// emoji or Indic syllables that it's in. These functions start from a known boundary, and limit how
+// far back it can read, so that a long run doesn't take quadratic time.
 
 import unicode
 
@@ -61,9 +61,24 @@ pub spec fn is_step(text: Str, from: Size, direction: Direction, to: Size) -> Bo
   is_stop(text, from) and match direction {
     :backward if from == first => to == first
     :backward if is_amid_flags(text, from) => to == from - 2 * flag_letter_size
-    :backward => to == first + unicode.grapheme_start(text[first..], from - 1 - first)
+    :backward => any start: Size {
+      can_read_from(text, start, from)
+        and to == start + unicode.grapheme_start(text[start..], from - 1 - start)
+    }
     :forward => to == from + (unicode.graphemes(text[from..]).first()?.size else 0)
   }
+}
+
+// Says that `start` is the start of the text, or else that a long run with no ASCII ends at `at`,
+// and that `start` is more than two characters back.
+spec fn can_read_from(text: Str, start: Size, at: Size) -> Bool {
+  mark_size(text) <= start < at <= text.size
+    and text.is_boundary(start)
+    and text.is_boundary(at)
+    and (start == mark_size(text)
+      or (long_run < at
+        and text.bytes[at - long_run..at].all(byte => byte >= 128)
+        and unicode.first_graphemes(text[start..at], 2).size < at - start))
 }
 
 // Says that a step in this direction gets somewhere if it can, and that it either stays in its line
@@ -101,8 +116,8 @@ pub fn beside(text: Str, at: Size, direction: Direction) -> Str? {
     :backward if at == first_boundary(text) => return none
     :backward if is_amid_flags(text, at) => text[at - 2 * flag_letter_size..at]
     :backward => {
-      first = first_boundary(text)
-      text[first + unicode.grapheme_start(text[first..], at - 1 - first)..at]
+      start = reading_start(text, at)
+      text[start + unicode.grapheme_start(text[start..], at - 1 - start)..at]
     }
     :forward => try unicode.graphemes(text[at..]).first()
   }
@@ -110,6 +125,36 @@ pub fn beside(text: Str, at: Size, direction: Direction) -> Str? {
   if character.size > 1 and character != "\r\n" and character.has('\n') { misread_line_break() }
   if cuts_line_break(text, direction.past(at, character)) { misread_line_break() }
   character
+}
+
+// In bytes. The unicode package soon reads back through a run that's shorter than this.
+const long_run = 32
+
+// Returns a place from which the unicode package finds the character that ends at `at`, as it would
+// from the start of the text, but without reading far back.
+//
+// Outside a run of flags, a boundary depends on nothing before the previous letter or symbol. So if
+// the text is read from inside a character, only the first boundary that's found can be wrong.
+fn reading_start(text: Str, at: Size) -> Size {
+  proved require is_stop(text, at) and mark_size(text) < at
+
+  claim can_read_from(text, result, at)
+
+  // An ASCII character ends any run that the package would read back through.
+  first = first_boundary(text)
+  if text.bytes[..at].last_items(long_run).any(byte => byte < 128) { return first }
+
+  var reach: Int = long_run
+  while reach < at - first {
+    decreases at - reach
+
+    start = at - text[..at].last_bytes(reach).size
+    if text.bytes.decode_char(start) is some((c, _)) and is_flag_letter(c) { break }
+    if unicode.first_graphemes(text[start..at], 2).size < at - start { return start }
+    reach *= 2
+  }
+
+  first
 }
 
 const byte_order_mark = "\u{feff}"
@@ -135,11 +180,13 @@ pub fn misread_line_break() -> never { panic("a line break is a character of its
 
 const flag_letter_size = 4
 
+fn is_flag_letter(c: Char) -> Bool { c is '\u{1f1e6}'..='\u{1f1ff}' }
+
 // A boundary with three flag letters before it and one after has a whole flag on its left.
 fn is_amid_flags(text: Str, at: Size) -> Bool {
   window = text.slice(at - 3 * flag_letter_size, at + flag_letter_size) else return false
   for c in window.chars {
-    if c is not '\u{1f1e6}'..='\u{1f1ff}' { return false }
+    if not is_flag_letter(c) { return false }
   }
 
   true
