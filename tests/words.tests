@@ -48,3 +48,9 @@ test "only letters, digits and what's written with them hold a word together" {
 
   expect misread == []
 }
+
+test "a subscript, a superscript or any other numeral is part of a word" {
+  expect after("|x x₁ x² (x)", [:add_all_matches, :insert("y")]) == "y| x₁ x² (y|)"
+  expect after("|二〇二七年", [:add_next_match]) == "^二〇二七年|"
+  expect after("a Ⅷ½|", [:delete(:word_left)]) == "a |"
+}
