@@ -294,7 +294,7 @@ fn class_of(character: Str) -> Class {
   all = character.char_list()
   if character is "\n" | "\r\n" { return :newline }
   if all[0] is ' ' | '\t' | '\r' { return :blank }
-  is_word = all.any(c => c is 'a'..='z' | '0'..='9' | '_' | '日' | '\u{1100}' | '\u{102c}')
+  is_word = all.any(c => c is 'a'..='z' | '0'..='9' | '²' | '_' | '日' | '\u{1100}' | '\u{102c}')
   if is_word { :word } else { :other }
 }
 

@@ -9,9 +9,9 @@ import ./model { Model }
 const plain: List<Text> = ["a", "a", "b", "ab", "_", " ", "+", "\t", "\n", "\n", "\n"]
 const awkward: List<Text> = ["\r\n", "\r", "日", "\u{301}", "\u{feff}", "\u{200d}", "🇫", "👩"]
 
-// A digit, a sign that joins the character after it, a Hangul letter that joins itself, a Burmese
-// vowel sign that doesn't join its letter, and an escape.
-const rare: List<Text> = ["7", "\u{600}", "\u{1100}", "\u{102c}", "\u{1b}"]
+// Two numerals, a sign that joins the character after it, a Hangul letter that joins itself, a
+// Burmese vowel sign that doesn't join its letter, and an escape.
+const rare: List<Text> = ["7", "²", "\u{600}", "\u{1100}", "\u{102c}", "\u{1b}"]
 
 fn text_of(edit rng: random.Rng, pieces: Size) -> Text {
   var text = ""

@@ -1,4 +1,4 @@
-import carets { Editor, Selection }
+import carets { Command, Editor, Selection }
 import unicode
 import ./pictures { after }
 
@@ -27,10 +27,10 @@ test "part of a word with vowel signs or joining signs isn't a whole word" {
 fn belongs_in_word(c: Char) -> Bool {
   label = unicode.category(c).label
   joins_a_neighbor = unicode.grapheme_count("a{c}1") < 3
-  c == '_' or label == "Nd" or label[0] is 'L' | 'M' or joins_a_neighbor
+  c == '_' or label[0] is 'L' | 'M' | 'N' or joins_a_neighbor
 }
 
-test "only letters, digits and what's written with them hold a word together" {
+test "only letters, numbers and what's written with them hold a word together" {
   var misread = List<Text>()
   for code in 0..=0x10_ffff {
     c = Char.of(u32(code)) else continue
@@ -42,6 +42,29 @@ test "only letters, digits and what's written with them hold a word together" {
     is_passed_back = editor.apply(:move(:word_left)).selections[0].head == 0
     is_selected = editor.apply(:add_next_match).selections == [Selection { anchor: 0, head: size }]
     if [is_passed, is_passed_back, is_selected].has(not belongs_in_word(c)) {
+      misread.push(code.hex(4))
+    }
+  }
+
+  expect misread == []
+}
+
+// Gives the commands that go by words, with `digit` alone and on each side of a name. Returns the
+// pictures, with a 7 for each `digit`.
+fn words_with(digit: Str) -> List<Text> {
+  picture = "|x x{digit} {digit}x +|{digit}+ x"
+  commands = [Command.move(:word_right), :delete(:word_right), :move(:word_left), :add_all_matches]
+  commands.flat_map(command => {
+    List.filled_by(3, more => after(picture, List.filled(more + 1, command)).replace(digit, "7"))
+  })
+}
+
+test "every number counts as a digit does, in word motions, a caret's word and whole words" {
+  expected = words_with("7")
+  var misread = List<Text>()
+  for code in 0..=0x10_ffff {
+    c = Char.of(u32(code)) else continue
+    if unicode.category(c).label[0] == 'N' and words_with("{c}") != expected {
       misread.push(code.hex(4))
     }
   }
