@@ -33,7 +33,7 @@ None.
 - Control characters, a lone CR and a byte order mark take no columns. A lone CR doesn't end a line.
 - Column 0, or any column left of it, is where `:line_start` goes. Any other column means the far side of an invisible character.
 - A point outside the text stands for the nearest line, and the nearest place in it.
-- A word is a run of letters, digits and underscores, with their accents, vowel signs and joining signs. Anything else ends it, even an apostrophe or a soft hyphen. A word motion passes blanks, and then one word or one run of symbols. A line break is a step of its own.
+- A word is a run of letters, numbers and underscores, with their accents, vowel signs and joining signs. A number is anything that Unicode classes as one, such as 7, ², ½, Ⅷ or 〇. Anything else ends it, even an apostrophe or a soft hyphen. A word motion passes blanks, and then one word or one run of symbols. A line break is a step of its own.
 - A match is exact, including its case. It never overlaps a selection or cuts a character in two. Next match looks after the primary selection and wraps around, and if it finds nothing, nothing changes.
 - A search is an unbroken run of next match, all matches, skip, drop and take back. A copy doesn't end it, nor does a refused attempt to set the selections. Anything else does, even if nothing changes.
 - Once any caret has selected its word, even one that isn't the primary one, the search takes only matches with no character of a word directly before or after them. That goes for a match of symbols too. Until then, a match may be part of a longer word.

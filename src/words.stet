@@ -1,5 +1,5 @@
-// Finds the edges of words. A word is a run of letters, digits and underscores, in any script, with
-// the marks and signs that are written with them.
+// Finds the edges of words. A word is a run of letters, numbers and underscores, in any script,
+// with the marks and signs that are written with them.
 
 import unicode
 import ./characters { Direction, is_stop, is_within_line }
@@ -14,6 +14,9 @@ fn kind_of(character: Str) -> Kind {
   for c in character.chars {
     if c == '_' or unicode.is_letter(c) or unicode.is_digit(c) { return :word }
     match unicode.category(c) {
+      // Numbers that aren't decimal digits, such as Ⅷ, ½ and the subscript in x₁.
+      :letter_number | :other_number => return :word
+
       // Some vowel signs, as in Burmese, are characters of their own.
       :spacing_mark => return :word
 
