@@ -87,6 +87,29 @@ test "a drop takes a bare caret only at its own place" {
   expect pressed("|a\n|b\n|c", [drop(2, 0), drop(0, 1), back]) == ("|a\n|b\n|c", 2)
 }
 
+test "a drop takes a caret that's drawn at its place, across invisible characters" {
+  var editor = editor_of("a|\u{200b}|b\nc|d")
+  expect press(edit editor, [drop(0, 1)]).0 == "a|\u{200b}b\nc|d"
+  expect press(edit editor, [drop(0, 1)]).0 == "a\u{200b}b\nc|d"
+  expect press(edit editor, [back]).0 == "a|\u{200b}b\nc|d"
+  expect after("\u{1b}|[1m\n|cd", [drop(0, 0)]) == "\u{1b}[1m\n|cd"
+}
+
+test "a match that's dropped where its end is drawn stays out of the search" {
+  expect pressed("|id\u{200b} id id", [all, drop(0, 2), all]) == ("id\u{200b} ^id| ^id|", 1)
+}
+
+test "a drop prefers what's at the place of a click, and then the last that's drawn there" {
+  expect after("|\u{1b}|\u{1b}|a", [drop(0, 0)]) == "\u{1b}|\u{1b}|a"
+  expect after("\u{1b}|\u{1b}|a", [drop(0, 0)]) == "\u{1b}|\u{1b}a"
+  expect after("|a\n\u{1b}^b|", [drop(1, 0)]) == "|a\n\u{1b}b"
+}
+
+test "a drop goes by the column of a click's place, and not that of the point" {
+  expect after("|\t\u{1b}|b", [drop(0, 3)]) == "|\t\u{1b}b"
+  expect after("|a|\u{1b}", [drop(9, 9)]) == "|a\u{1b}"
+}
+
 test "the primary selection stays if another is dropped, and otherwise goes to the one before" {
   expect pressed("x ^x| x", [all, drop(0, 0)]) == ("x ^x| ^x|", 0)
   expect pressed("x ^x| x", [all, drop(0, 5)]) == ("^x| ^x| x", 1)
