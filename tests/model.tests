@@ -88,11 +88,11 @@ pub fn Model.apply(edit self, command: Command) {
   if is_step and @selections != before.selections { @history.push(before) }
 }
 
-pub fn Model.caret_points(self) -> List<Point> {
-  @selections.map(each => Point {
-    line: @stop_at(each.head).line,
-    column: @stop_at(each.head).column,
-  })
+pub fn Model.caret_points(self) -> List<Point> { @selections.map(each => @point_of(each.head)) }
+
+fn Model.point_of(self, offset: Size) -> Point {
+  stop = @stop_at(offset)
+  Point { line: stop.line, column: stop.column }
 }
 
 fn low(selection: Selection) -> Size { min(selection.anchor, selection.head) }
@@ -408,7 +408,11 @@ fn Model.skip_match(edit self) {
 
 fn Model.drop_at(edit self, at: Size) {
   there = @selections.filter(each => is_inside(caret(at), each))
-  if there.last() is some(later) { @pass_over(later) }
+  drawn_there = @selections.filter(each => {
+    [@point_of(each.anchor), @point_of(each.head)].has(@point_of(at))
+  })
+
+  if (there.last() else drawn_there.last()) is some(later) { @pass_over(later) }
 }
 
 fn Model.pass_over(edit self, dropped: Selection) {

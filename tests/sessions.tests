@@ -336,6 +336,47 @@ test "it agrees all through a long search" (seed: u64) {
   }
 }
 
+// Its lines are short, and half of its characters take no columns.
+fn document_with_invisibles(edit rng: random.Rng) -> Text {
+  pieces = ["a", "\t", "日", "\n", "\r\n", "\u{1b}", "\u{200b}", "\r", "\u{301}", mark]
+  List.filled_by(rng.below(16), _ => copy pieces[rng.below(pieces.size)]).join("")
+}
+
+test "a drop where a caret is drawn removes one selection, unless it's the only one" (seed: u64) {
+  var rng = random.new(seed)
+  text = if rng.below(4) == 0 {
+    document_of(edit rng, 30)
+  } else {
+    document_with_invisibles(edit rng)
+  }
+
+  var editor = Editor(text, 1 + rng.below(5))
+  editor.set_selections(selections_of(edit rng, text))
+  for point in editor.caret_points() {
+    var trial = copy editor
+    left = trial.apply(:drop(point)).selections
+    expect left.size == max(editor.selections().size - 1, 1)
+    expect left.all(each => editor.selections().has(each))
+  }
+}
+
+test "it agrees on a drop at any point among invisible characters" (seed: u64) {
+  var rng = random.new(seed)
+  text = document_with_invisibles(edit rng)
+  wanted = selections_of(edit rng, text)
+  var editor = Editor(text), model = Model(text)
+  editor.set_selections(wanted)
+  model.set_selections(wanted, 0)
+  for _ in 0..20 {
+    point = Point { line: rng.below(4), column: rng.below(8) - 1 }
+    apply_to_both(
+      edit editor,
+      edit model,
+      if rng.below(4) == 0 { :take_back } else { :drop(point) },
+    )
+  }
+}
+
 // This and the next test state the harms of a search, with no help from the model.
 test "text that was skipped or dropped is never matched again" (seed: u64) {
   var rng = random.new(seed)
