@@ -20,6 +20,7 @@ None.
 14. When I delete lines, every line that a caret or a selection is on goes.
 15. Every other line keeps its text, and stays a line of its own, in the same order.
 16. Copying whole lines, each with its line break, and pasting them at one caret gives exactly those lines.
+17. A drop at the point where a caret is drawn always removes a selection, unless there's only one.
 
 ## Other rules
 - Selections that hold text don't collide by touching, so both halves of "abab" can be selected as matches. A caret that touches a selection does.

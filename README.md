@@ -39,7 +39,7 @@ demo/main.stet shows more, with the text after each step: `stet build demo/main.
 | `:add_next_match` | Also selects the next match of the primary selection. If that's only a caret, each caret selects its word, and the rest of the search takes only whole words. |
 | `:add_all_matches` | Adds every match that repeating `:add_next_match` would, in one step. The primary selection stays the primary one. |
 | `:skip_match` | Does what `:add_next_match` does, and then drops the selection that was primary, even if there was no next match. From a bare caret, it only selects words. |
-| `:drop(point)` | Removes the selection or bare caret where a click on the point would go. A selection's ends count as in it, and of two that touch, the later one goes. |
+| `:drop(point)` | Removes the selection or bare caret where a click on the point would go. A selection's ends count as in it, and of two that touch, the later one goes. If none is there, it removes the last one with an end that's drawn at the same line and column as that place, as beside an invisible character. |
 | `:take_back` | Undoes the search's latest step that changed the selections. Given again, it goes further back, as far as the start of the search. |
 | `:keep_primary` | Drops every selection but the primary one, which is usually the one added last. |
 
@@ -152,7 +152,7 @@ The proofs leave out columns, apart from column 0. So it's only tested that a ca
 - If the primary selection is a bare caret, next match and skip can only grow bare carets into selections, each within its line. All matches does that first. That each caret gets its word is only tested.
 - After that, all matches adds nothing but matches, changes no selection that holds text, and keeps the primary one.
 - If the primary selection holds text, a skip is a next match, and then a drop of the selection that was primary.
-- A drop removes just the selection that's at its place, or the later of two that touch there, and never the only one. If it removes the primary one, the one before it becomes primary, or the last if it was the first.
+- A drop removes just the selection that's where a click would go, or the later of two that touch there, and never the only one. If none is there, it removes at most one, which has an end on the same line. That it's the last one drawn in that column is only tested. If it removes the primary one, the one before it becomes primary, or the last if it was the first.
 - After a step that changes the selections, take back leaves the editor exactly as it was before that step, with all that its search remembered. A step that doesn't change them changes nothing, and nor does a take back at the start of a search.
 - A copy or a refused `set_selections` keeps the search. After any other command that isn't part of one, or setting the selections, nothing of it is remembered.
 
@@ -172,11 +172,12 @@ A failed check would panic. No input is known to fail one.
 - That a line's width and the size of an edited text don't overflow, which would take a text far too large for memory.
 
 ## What's only tested
-Generated sessions in tests/ compare the first eight with a plain model, or with the unicode package.
+Generated sessions in tests/ compare the first nine with a plain model, or with the unicode package.
 - That a caret is never inside a character of several code points, such as a flag, and that `set_selections` accepts every boundary and nothing else.
 - Where in its line a word ends, and so what a caret selects as its word, and how much deleting a word removes. Every assigned code point is tried inside a word.
 - Columns, apart from the rule for column 0 above: where in its line a caret lands by moving up or down or by being added, what a click, a drag or a rectangle selects, which place a `:drop`'s point stands for, and `caret_points`. For a rectangle, even column 0 is only tested.
 - The carets after `:delete_lines`: that each selection leaves one, the line and column that it lands in, the column that it prefers, and which is the primary one.
+- That a drop at the point where a caret is drawn removes a selection, unless there's only one.
 - That a rectangle never skips a line with text in its columns. Every pair of columns is also tried on short lines of tabs and narrow, wide and invisible characters.
 - That next match finds a match if there is one, and that it's the next one. So it's also only tested that all matches selects exactly what repeating next match would.
 - When a search takes only whole words, and which matches those are.

@@ -76,7 +76,8 @@ pub type Command =
   | skip_match
 
   // Removes the selection or bare caret where a click on the point would go, unless it's the only
-  // one. Of two that touch there, the later one goes. No later match in the search overlaps it.
+  // one. Of two that touch there, the later one goes. If none is there, the last one with an end
+  // that's drawn in the same place goes. No later match in the search overlaps it.
   | drop(Point)
 
   // Undoes the latest of the four commands above that changed the selections, if no other command
@@ -325,8 +326,11 @@ pub fn Editor.apply(edit self, command: Command) -> ignorable Outcome {
     :add_next_match => matches.has_added_next(@text, old @search.scope, old @set, @set)
     :add_all_matches => matches.has_added_all(@text, old @search.scope, old @set, @set)
     :skip_match => matches.has_skipped(@text, old @search.scope, old @set, @set)
-    :drop(point) =>
-      matches.has_dropped(regions.offset_at(old @text, @tab_width, point), old @set, @set)
+    :drop(point) => matches.has_dropped(
+      regions.drop_offset(old @text, @tab_width, old @set, point),
+      old @set,
+      @set,
+    )
     :take_back if (old @search).has_steps() => (old @search).leads_back_to(old @set, @search, @set)
     :take_back => identical(self, old self)
     :keep_primary => result.selections == [before[(old self).primary()]]
@@ -369,7 +373,7 @@ pub fn Editor.apply(edit self, command: Command) -> ignorable Outcome {
     :add_next_match => @advance(:add_next)
     :add_all_matches => @advance(:add_all)
     :skip_match => @advance(:skip)
-    :drop(point) => @advance(:drop_at(regions.offset_at(@text, @tab_width, point)))
+    :drop(point) => @advance(:drop_at(regions.drop_offset(@text, @tab_width, @set, point)))
     :take_back => @search.take_back(@text, edit @set)
     :keep_primary => @set = SelectionSet([@set.items[@set.primary]], 0)
   }

@@ -67,7 +67,7 @@ pub spec fn holds(selections: [Selection], inner: Selection) -> Bool {
   }
 }
 
-spec fn is_edge(selections: [Selection], at: Int) -> Bool {
+pub spec fn is_edge(selections: [Selection], at: Int) -> Bool {
   any selection in selections { at == selection.start() or at == selection.end() }
 }
 

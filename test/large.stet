@@ -225,6 +225,15 @@ fn awkward_columns() {
   check("merging", moved.selections.size == 1 and editor.caret_points()[0].column == 0)
 }
 
+fn invisible_line() {
+  Console.print("{count} carets that are all drawn in column 0")
+  var editor = Editor("\u{1b}".repeat(count))
+  carets = List.filled_by(count, index => Selection.caret(index + 1))
+  editor.set_selections(carets)
+  dropped = timed(edit editor, "drop", :drop(Point { line: 0, column: 0 }))
+  check("dropping", dropped.selections == carets[..count - 1])
+}
+
 // The proofs rely on the unicode package to keep a line break whole, and apart from its neighbors.
 fn every_code_point() {
   Console.print("Every code point, on both sides of a line break")
@@ -268,5 +277,6 @@ fn main() {
   parts_of_a_word("e\u{301}")
   flags_as_whole_words()
   awkward_columns()
+  invisible_line()
   every_code_point()
 }
