@@ -53,9 +53,21 @@ test "a rectangle has its left edge's column, and not its right edge's" {
   expect dragged("\t\tb", at(0, 1), at(0, 1)) == "|\t\tb"
 }
 
-test "a rectangle's edges stay at their nearer sides if there's anything between them" {
+test "a rectangle's edges stay at their nearer sides if anything visible is between them" {
   expect dragged("\ta\tb", at(0, 3), at(0, 6)) == "\t^a|\tb"
-  expect dragged("\u{1b}\tb", at(0, 0), at(0, 1)) == "^\u{1b}|\tb"
+}
+
+test "a rectangle that holds only invisible characters takes in a visible one too" {
+  rectangle: Region = :rectangle(at(0, 0), at(0, 1))
+  expect after("\u{1b}\tb", [:select(rectangle)]) == "^\u{1b}\t|b"
+  expect after("\u{1b}\tb", [:select(rectangle), :delete(:left)]) == "|b"
+  expect dragged("\t\u{200b}b", at(0, 4), at(0, 3)) == "«\t\u{200b}»b"
+  expect dragged("\t\u{200b}\tb", at(0, 3), at(0, 5)) == "^\t\u{200b}|\tb"
+}
+
+test "a line with no visible character in a rectangle's columns keeps its invisible ones" {
+  expect dragged("ab\n\u{200b}日本\n\u{1b}\nab", at(0, 0), at(3, 1))
+    == "^a|b\n^\u{200b}日|本\n^\u{1b}|\n^a|b"
 }
 
 test "a rectangle with no text in it puts a caret on every line" {
