@@ -344,12 +344,13 @@ fn Model.select(edit self, region: Region, kept: [Selection]) {
 // Returns the anchor and the head of one line of a rectangle.
 fn Model.row_ends(self, line: Int, from: Int, to: Int) -> (Size, Size) {
   (anchor, head) = (@offset_at(line, from), @offset_at(line, to))
-  if anchor != head { return (anchor, head) }
+  if @stop_at(anchor).column != @stop_at(head).column { return (anchor, head) }
   row = @stops().filter(stop => stop.line == line.clamp(0, @last_line()))
   for index in 1..row.size {
     (left, right) = (row[index - 1], row[index])
     if max(left.column, min(from, to)) < min(right.column, max(from, to)) {
-      return if from < to { (left.offset, right.offset) } else { (right.offset, left.offset) }
+      ends = [anchor, head, left.offset, right.offset].sorted()
+      return if from < to { (ends[0], ends[3]) } else { (ends[3], ends[0]) }
     }
   }
 

@@ -135,7 +135,7 @@ fn cells_of(characters: [Str]) -> List<Size> {
   cells
 }
 
-test "a rectangle skips no line with text in its columns, and selects none that's outside them" {
+test "a rectangle selects some of each line's visible text in its columns, and none outside them" {
   kinds = ["", "a", "\t", "日", "\u{1b}"]
   characters = [kinds[each(0..5)], kinds[each(0..5)], kinds[each(0..5)], kinds[each(0..5)]]
   cells = cells_of(characters)
@@ -148,7 +148,7 @@ test "a rectangle skips no line with text in its columns, and selects none that'
       covered = cells[min(from, to).clamp(0, cells.size)..max(from, to).clamp(0, cells.size)]
       row = editor.apply(:select(:rectangle(at(0, from), at(1, to)))).selections[0]
       if not covered.is_empty() {
-        expect row.end() <= line.size and not row.is_empty()
+        expect row.end() <= line.size and covered.any(offset => row.start() <= offset < row.end())
         expect (row.anchor < row.head) == (from < to)
       }
 

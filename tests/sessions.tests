@@ -377,6 +377,17 @@ test "it agrees on a drop at any point among invisible characters" (seed: u64) {
   }
 }
 
+test "it agrees on any rectangle among invisible characters" (seed: u64) {
+  var rng = random.new(seed)
+  text = document_with_invisibles(edit rng)
+  tab_width = 1 + rng.below(5)
+  var editor = Editor(text, tab_width), model = Model(text, tab_width)
+  for _ in 0..20 {
+    rectangle = Region.rectangle(point_of(edit rng), point_of(edit rng))
+    apply_to_both(edit editor, edit model, :select(rectangle))
+  }
+}
+
 // This and the next test state the harms of a search, with no help from the model.
 test "text that was skipped or dropped is never matched again" (seed: u64) {
   var rng = random.new(seed)
