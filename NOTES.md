@@ -13,7 +13,7 @@ None.
 7. A caret is never outside the text, inside a character, or between a CR and its LF.
 8. Copying, and then pasting the copied pieces straight back, leaves the text exactly as it was.
 9. A byte order mark that starts my text is never selected, deleted or moved.
-10. A rectangle never skips a line that has text in its columns.
+10. A rectangle never skips a line that has text in its columns. On every line with visible text in them, it selects some of that text.
 11. Once I've skipped or dropped some text, no match includes any of it until I take that back or the search ends. A caret's own word isn't a match, and is selected whole even if part of it was passed over.
 12. All matches selects exactly what pressing next match until nothing changes would.
 13. Take back puts me exactly where I was before that step.
@@ -29,7 +29,7 @@ None.
 - Up from the first line goes to the start of the text, and down from the last line to its end. No caret is added beyond those lines.
 - Moving up or down keeps the preferred column, and so does deleting lines. A rectangle sets it to the column where the drag ended. Typing, other deletes and other motions forget it.
 - A column inside a tab or a wide character goes to its nearer side, or to its left side from the middle.
-- If that leaves a line of a rectangle with nothing selected, its leftmost character that fills a column between the edges is selected whole, facing the way of the drag. The left edge's column is between them, and the right edge's isn't. An invisible character counts as something selected, so columns 0 to 1 of an escape and a tab select just the escape.
+- If that leaves a line of a rectangle with nothing selected, or only invisible characters, it also takes in, whole, the leftmost character that fills a column between the edges, if there is one, and faces the way of the drag. The left edge's column is between them, and the right edge's isn't. A character is invisible if it takes no columns.
 - A rectangle leaves out a line that's too short to reach it. But if it selects nothing on any line, as in a straight drag down, every line gets a caret.
 - Control characters, a lone CR and a byte order mark take no columns. A lone CR doesn't end a line.
 - Column 0, or any column left of it, is where `:line_start` goes. Any other column means the far side of an invisible character.

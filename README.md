@@ -178,7 +178,7 @@ Generated sessions in tests/ compare the first nine with a plain model, or with 
 - Columns, apart from the rule for column 0 above: where in its line a caret lands by moving up or down or by being added, what a click, a drag or a rectangle selects, which place a `:drop`'s point stands for, and `caret_points`. For a rectangle, even column 0 is only tested.
 - The carets after `:delete_lines`: that each selection leaves one, the line and column that it lands in, the column that it prefers, and which is the primary one.
 - That a drop at the point where a caret is drawn removes a selection, unless there's only one.
-- That a rectangle never skips a line with text in its columns. Every pair of columns is also tried on short lines of tabs and narrow, wide and invisible characters.
+- That a rectangle selects some of the visible text in its columns, on every line that has any. Every pair of columns is also tried on short lines of tabs and narrow, wide and invisible characters.
 - That next match finds a match if there is one, and that it's the next one. So it's also only tested that all matches selects exactly what repeating next match would.
 - When a search takes only whole words, and which matches those are.
 - Which way a merged selection faces, and which preferred column it keeps.

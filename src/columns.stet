@@ -99,6 +99,15 @@ fn Ruler.advance_to(edit self, column: Int) {
   }
 }
 
+// Says whether the text takes no columns, wherever it is in a line. That's true if it's empty.
+pub fn is_invisible(text: Str) -> Bool {
+  for character in unicode.graphemes(text) {
+    if character == "\t" or unicode.display_width(character) > 0 { return false }
+  }
+
+  true
+}
+
 // Nothing that fits in memory is wide enough to overflow this, but the unicode package doesn't
 // claim that a character's width is limited by its size.
 pub fn add_columns(column: Int, width: Int) -> Int { column + width }

@@ -18,7 +18,8 @@ pub type Region =
 
   // A selection on each line that has text between the two columns. If none has, a caret on every
   // line. An edge inside a tab or a wide character goes to its nearer side, but if that selects
-  // nothing of a line, its leftmost character that fills one of those columns is selected whole.
+  // nothing visible on a line, its leftmost character that fills one of those columns is taken in
+  // too, whole.
   | rectangle(Point, Point)
 
 pub fn selections_in(text: Str, tab_width: TabWidth, region: Region) -> SelectionSet {
@@ -99,9 +100,12 @@ fn row_in(text: Str, tab_width: TabWidth, line: lines.Line, from: Int, to: Int) 
   var ruler = Ruler(text, line, tab_width)
   var anchor = ruler.offset_at(from), head = ruler.offset_at(to)
 
-  // The edges can meet beside a tab or a wide character that's only partly between them.
+  // The edges can both miss a tab or a wide character that's only partly between them.
   (left, right) = (max(min(from, to), 0), max(from, to))
-  if anchor == head and left < right and ruler.character_in(left) is some((start, end)) {
+  (low, high) = (min(anchor, head), max(anchor, head))
+  needs_more = left < right and columns.is_invisible(text[low..high])
+  if needs_more and ruler.character_in(left) is some(character) {
+    (start, end) = (min(low, character.0), max(high, character.1))
     (anchor, head) = if from < to { (start, end) } else { (end, start) }
   }
 

@@ -227,11 +227,15 @@ fn awkward_columns() {
 
 fn invisible_line() {
   Console.print("{count} carets that are all drawn in column 0")
-  var editor = Editor("\u{1b}".repeat(count))
+  var editor = Editor("\u{1b}".repeat(count) + "\tb")
   carets = List.filled_by(count, index => Selection.caret(index + 1))
   editor.set_selections(carets)
   dropped = timed(edit editor, "drop", :drop(Point { line: 0, column: 0 }))
   check("dropping", dropped.selections == carets[..count - 1])
+
+  corners = (Point { line: 0, column: 0 }, Point { line: 0, column: 1 })
+  dragged = timed(edit editor, "rectangle", :select(:rectangle(corners.0, corners.1)))
+  check("selecting", dragged.selections[0].anchor == 0 and dragged.selections[0].head == count + 1)
 }
 
 // The proofs rely on the unicode package to keep a line break whole, and apart from its neighbors.
