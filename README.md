@@ -106,7 +106,7 @@ fn paste_command(clipboard: Str, last_copy: Outcome?) -> Command {
 }
 ```
 
-A cut can leave fewer carets than pieces, since selections that touch leave just one. Pasting those pieces back is then an ordinary paste of their clipboard text. So whole lines come back as they were, but "ab" and "ab" get a line break between them.
+A cut can leave fewer carets than pieces, since selections that touch leave just one. Pasting those pieces back is then an ordinary paste of their clipboard text. So at one caret, whole lines come back as they were, but "ab" and "ab" get a line break between them.
 
 ## Offsets and columns
 An offset counts bytes of UTF-8. A `Point { line, column }` is a place on a fixed-width screen, counted from 0. A tab runs to the next tab stop, and a wide character takes two columns. Lines end with LF or CR LF, and aren't wrapped. A character is what a person sees as one, such as a letter with its accents, or a flag.
@@ -114,6 +114,11 @@ An offset counts bytes of UTF-8. A `Point { line, column }` is a place on a fixe
 A byte order mark at the very start of the text stays in the text and counts in offsets, but the text and its first line start after it, so no caret or anchor is ever before it. In `set_selections`, offset 0 stands for the place after it. That also goes for a mark that an edit brings to the start. Anywhere else, it's an ordinary invisible character.
 
 A command takes time roughly in proportion to the text and the carets, whatever the characters are. On one machine, a keystroke took 30 ms at 200,000 carets in 6 MB of text, and 70 ms at one caret in 100 MB, since an edit rebuilds the text. Selecting all of 200,000 matches took 30 ms, and taking that back under 1 ms. Deleting their lines took 60 ms. What's inserted counts once for each caret, and has no limit: 100 KB pasted whole at 5,000 carets made 500 MB of text, and took 1.4 GB of memory.
+
+## Limits
+- `$` and `-` end a word, so renaming `id` also finds `$id` and `my-id`. Skip or drop the matches that you don't want.
+- A byte order mark that an edit brings to the start of the text can't be deleted.
+- A rectangle that's wholly to the right of the text puts a caret at each line's end, where Backspace deletes as usual.
 
 ## What's proved
 These hold for every call that returns. The claims are on `Editor` and its methods in carets.stet, on the functions in src/ that those claims name, and in proved.stet.
