@@ -27,3 +27,19 @@ test "a caret with nothing to delete makes no edit, and survives" {
   expect editor.apply(:delete(:left)).edits == [Edit { start: 1, end: 2, text: "" }]
   expect picture_of(editor) == "|a|"
 }
+
+test "deleting down or up removes the text as far as the caret's column on the next line" {
+  var editor = editor_of("a|bc\nde|f\nghi\njkl")
+  expect editor.apply(:delete(:down)).edits
+    == [Edit { start: 1, end: 5, text: "" }, Edit { start: 6, end: 10, text: "" }]
+  expect picture_of(editor) == "a|e|i\njkl"
+  expect after("ab|c\ndef\ng|hi", [:delete(:up)]) == "|c\nd|hi"
+}
+
+test "Backspace removes one flag at a time, and then one of the Chinese characters before them" {
+  var editor = editor_of("{"漢".repeat(12)}🇫🇷🇩🇪|")
+  for left in ["{"漢".repeat(12)}🇫🇷|", "{"漢".repeat(12)}|", "{"漢".repeat(11)}|"] {
+    editor.apply(:delete(:left))
+    expect picture_of(editor) == left
+  }
+}

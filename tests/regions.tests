@@ -75,6 +75,16 @@ test "a rectangle with no text in it puts a caret on every line" {
   expect dragged("abc\n\na", at(0, 7), at(2, 9)) == "abc|\n|\na|"
 }
 
+test "after a rectangle that's wholly to the right of the text, Backspace deletes as usual" {
+  expect after("ab\ncd\nef", [:select(:rectangle(at(0, 5), at(2, 9))), :delete(:left)])
+    == "a|\nc|\ne|"
+}
+
+test "after a straight drag down, Backspace removes an empty line" {
+  expect after("abcd\n\nabcd", [:select(:rectangle(at(0, 2), at(2, 2))), :delete(:left)])
+    == "a|cd|\na|cd"
+}
+
 test "a rectangle's carets prefer its column" {
   expect after("abc\nx\nabc", [:select(:rectangle(at(0, 2), at(1, 2))), :add_below])
     == "ab|c\nx|\nab|c"
@@ -97,6 +107,11 @@ test "the selection at which the drag ended is the primary one" {
 test "carets are drawn at their lines and columns" {
   editor = editor_of("|a\t|日|\r\n\n«x\ny»\n|", 8)
   expect editor.caret_points() == [at(0, 0), at(0, 8), at(0, 10), at(2, 0), at(4, 0)]
+}
+
+test "carets are drawn after tabs of the greatest and the least width" {
+  expect editor_of("a\t|b\t|", 10_000).caret_points() == [at(0, 10_000), at(0, 20_000)]
+  expect editor_of("a\t|b\t|", 1).caret_points() == [at(0, 2), at(0, 4)]
 }
 
 test "a rectangle from column 0 takes a line's leading invisible characters" {

@@ -135,6 +135,12 @@ test "any caret that selects a word starts the search for whole words" {
   expect pressed("^id| valid id + |", [next, drop(0, 99), all]) == ("^id| val^id| ^id| + ", 0)
 }
 
+test "in a search for whole words, a match of symbols has no word beside it either" {
+  var editor = editor_of("|a ^+| b+c + d")
+  editor.set_selections(copy editor.selections(), primary: 0)
+  expect press(edit editor, [next, drop(0, 0), all]).0 == "a ^+| b+c ^+| d"
+}
+
 test "a skipped match stays out of the search, even after wrapping around" {
   var editor = editor_of("^x| x x x")
   expect press(edit editor, [next, skip]) == ("^x| x ^x| x", 1)

@@ -77,3 +77,13 @@ test "a subscript, a superscript or any other numeral is part of a word" {
   expect after("|二〇二七年", [:add_next_match]) == "^二〇二七年|"
   expect after("a Ⅷ½|", [:delete(:word_left)]) == "a |"
 }
+
+test "$ and - end a word, so a rename also changes the names that hold them" {
+  expect after("|id $id my-id", [:add_all_matches, :insert("key")]) == "key| $key| my-key|"
+}
+
+test "an apostrophe ends a word" {
+  expect after("|don't don", [:add_all_matches]) == "^don|'t ^don|"
+  expect after("don't|", [:delete(:word_left)]) == "don'|"
+  expect after("don't|", [:delete(:word_left), :delete(:word_left)]) == "don|"
+}
