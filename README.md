@@ -162,7 +162,7 @@ The proofs leave out columns, apart from column 0. So it's only tested that a ca
 - A copy or a refused `set_selections` keeps the search. After any other command that isn't part of one, or setting the selections, nothing of it is remembered.
 
 **Where a motion goes**
-- Left and right pass one character, as the unicode package counts them, unless the text ends there. Going left takes a shortcut in a run of flags, and where the last 32 bytes have no ASCII in them. That it finds the same characters there is only tested.
+- Left and right pass one character, as the unicode package counts them, unless the text ends there. Going left takes a shortcut in a run of flags, and in a run of 32 bytes or more in which each code point might join the one before, as in Indic syllables and joined emoji. That it finds the same characters there is only tested.
 - The start and end of a line or of the text are exact.
 - Up and down go to the next line, or from the first or last line to that end of the text. After them a caret prefers the same column as before, or gets a preferred column if it had none. Other motions forget it.
 - A click in column 0, or left of it, goes to the start of a line, and so does such an end of a `:range`. That it's the right line is only tested.

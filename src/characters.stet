@@ -2,11 +2,11 @@
 // is a joined emoji, a flag or a CR LF. A boundary is an offset between two characters. A byte
 // order mark that starts the text isn't one of its characters, so the first boundary is after that.
 //
-// To find where a character starts, the unicode package reads back through any run of flags, joined
-// emoji or Indic syllables that it's in. These functions start from a known boundary, and limit how
-// far back it can read, so that a long run doesn't take quadratic time.
+// These functions all start from a known boundary, so that a long run of flags or the like doesn't
+// take quadratic time. chains.stet says how going left avoids that.
 
 import unicode
+import ./chains
 
 pub type Direction = backward | forward
 
@@ -60,25 +60,9 @@ pub spec fn is_step(text: Str, from: Size, direction: Direction, to: Size) -> Bo
   first = mark_size(text)
   is_stop(text, from) and match direction {
     :backward if from == first => to == first
-    :backward if is_amid_flags(text, from) => to == from - 2 * flag_letter_size
-    :backward => any start: Size {
-      can_read_from(text, start, from)
-        and to == start + unicode.grapheme_start(text[start..], from - 1 - start)
-    }
+    :backward => first <= to and chains.is_start_before(text[first..], from - first, to - first)
     :forward => to == from + (unicode.graphemes(text[from..]).first()?.size else 0)
   }
-}
-
-// Says that `start` is the start of the text, or else that a long run with no ASCII ends at `at`,
-// and that `start` is more than two characters back.
-spec fn can_read_from(text: Str, start: Size, at: Size) -> Bool {
-  mark_size(text) <= start < at <= text.size
-    and text.is_boundary(start)
-    and text.is_boundary(at)
-    and (start == mark_size(text)
-      or (long_run < at
-        and text.bytes[at - long_run..at].all(byte => byte >= 128)
-        and unicode.first_graphemes(text[start..at], 2).size < at - start))
 }
 
 // Says that a step in this direction gets somewhere if it can, and that it either stays in its line
@@ -113,11 +97,10 @@ pub fn beside(text: Str, at: Size, direction: Direction) -> Str? {
   }
 
   character = match direction {
-    :backward if at == first_boundary(text) => return none
-    :backward if is_amid_flags(text, at) => text[at - 2 * flag_letter_size..at]
     :backward => {
-      start = reading_start(text, at)
-      text[start + unicode.grapheme_start(text[start..], at - 1 - start)..at]
+      first = first_boundary(text)
+      if at == first { return none }
+      text[first + chains.start_before(text[first..], at - first)..at]
     }
     :forward => try unicode.graphemes(text[at..]).first()
   }
@@ -125,36 +108,6 @@ pub fn beside(text: Str, at: Size, direction: Direction) -> Str? {
   if character.size > 1 and character != "\r\n" and character.has('\n') { misread_line_break() }
   if cuts_line_break(text, direction.past(at, character)) { misread_line_break() }
   character
-}
-
-// In bytes. The unicode package soon reads back through a run that's shorter than this.
-const long_run = 32
-
-// Returns a place from which the unicode package finds the character that ends at `at`, as it would
-// from the start of the text, but without reading far back.
-//
-// Outside a run of flags, a boundary depends on nothing before the previous letter or symbol. So if
-// the text is read from inside a character, only the first boundary that's found can be wrong.
-fn reading_start(text: Str, at: Size) -> Size {
-  proved require is_stop(text, at) and mark_size(text) < at
-
-  claim can_read_from(text, result, at)
-
-  // An ASCII character ends any run that the package would read back through.
-  first = first_boundary(text)
-  if text.bytes[..at].last_items(long_run).any(byte => byte < 128) { return first }
-
-  var reach: Int = long_run
-  while reach < at - first {
-    decreases at - reach
-
-    start = at - text[..at].last_bytes(reach).size
-    if text.bytes.decode_char(start) is some((c, _)) and is_flag_letter(c) { break }
-    if unicode.first_graphemes(text[start..at], 2).size < at - start { return start }
-    reach *= 2
-  }
-
-  first
 }
 
 const byte_order_mark = "\u{feff}"
@@ -177,20 +130,6 @@ fn cuts_line_break(text: Str, at: Size) -> Bool {
 // Unicode's rules make each line break a character of its own, and the proofs rely on that. The
 // unicode package doesn't claim it, so its answers are checked.
 pub fn misread_line_break() -> never { panic("a line break is a character of its own") }
-
-const flag_letter_size = 4
-
-fn is_flag_letter(c: Char) -> Bool { c is '\u{1f1e6}'..='\u{1f1ff}' }
-
-// A boundary with three flag letters before it and one after has a whole flag on its left.
-fn is_amid_flags(text: Str, at: Size) -> Bool {
-  window = text.slice(at - 3 * flag_letter_size, at + flag_letter_size) else return false
-  for c in window.chars {
-    if not is_flag_letter(c) { return false }
-  }
-
-  true
-}
 
 // Moves past one character, if there is one.
 pub fn step(text: Str, from: Size, direction: Direction) -> Size {

@@ -269,7 +269,7 @@ fn main() {
   many_lines()
   one_word()
   flags()
-  for syllable in ["कु", "কু", "ကို", "កុ"] { leftward_through(syllable, is_word: true) }
+  for syllable in ["कु", "কু", "কা", "ကို", "កុ"] { leftward_through(syllable, is_word: true) }
   leftward_through("👩\u{200d}\u{200d}", is_word: false)
   near_matches("e\u{301}", "e")
   near_matches("🇫🇷", "🇫")
