@@ -3,12 +3,12 @@
 
 pub module
 
+import ./src/actions
 import ./src/characters
 import ./src/clipboard
 import ./src/columns
 import ./src/edits
 import ./src/line_deletion
-import ./src/matches
 import ./src/motions
 import ./src/regions
 import ./src/searches { Search }
@@ -323,10 +323,10 @@ pub fn Editor.apply(edit self, command: Command) -> ignorable Outcome {
       added = regions.selections_in(old @text, @tab_width, region)
       @set.is_made_of(before + added.items, added.items[added.primary])
     }
-    :add_next_match => matches.has_added_next(@text, old @search.scope, old @set, @set)
-    :add_all_matches => matches.has_added_all(@text, old @search.scope, old @set, @set)
-    :skip_match => matches.has_skipped(@text, old @search.scope, old @set, @set)
-    :drop(point) => matches.has_dropped(
+    :add_next_match => actions.has_added_next(@text, old @search.scope, old @set, @set)
+    :add_all_matches => actions.has_added_all(@text, old @search.scope, old @set, @set)
+    :skip_match => actions.has_skipped(@text, old @search.scope, old @set, @set)
+    :drop(point) => actions.has_dropped(
       regions.drop_offset(old @text, @tab_width, old @set, point),
       old @set,
       @set,

@@ -1,26 +1,14 @@
-// Selects other occurrences of the selected text, and passes over those that aren't wanted.
+// Finds the other occurrences of the selected text that a search may take.
 
-import ./characters { is_stop, is_within_line }
+import ./characters { is_stop }
 import ./occurrences
+import ./scopes { Scope }
 import ./selections { Selection, SelectionSet, are_apart, are_in, holds }
 import ./words
 
-// What a search has learned about which matches are wanted.
-pub data Scope {
-  // True once a caret has selected its word.
-  is_whole_words: Bool = false,
-
-  // The text that was skipped or dropped, oldest first. None of these is a bare caret.
-  passed_over: List<Selection> = [],
-}
-
-pub spec fn Scope.is_in(self, text: [u8]) -> Bool {
-  every passed in @passed_over { passed.is_in(text) and not passed.is_empty() }
-}
-
 // Says that `found` has the same text as the primary selection, and that none of it is selected yet
 // or was passed over.
-spec fn is_match(text: [u8], set: SelectionSet, scope: Scope, found: Selection) -> Bool {
+pub spec fn is_match(text: [u8], set: SelectionSet, scope: Scope, found: Selection) -> Bool {
   primary = set.items[set.primary]
   primary.is_in(text)
     and found.is_in(text)
@@ -36,212 +24,7 @@ spec fn overlap(selection: Selection, start: Int, end: Int) -> Bool {
   selection.start() < end and start < selection.end()
 }
 
-// Says that `after` is `before`, or that a bare caret has grown within its line.
-spec fn is_widened(text: [u8], before: Selection, after: Selection) -> Bool {
-  after == before
-    or (before.is_empty()
-      and after.anchor <= before.head <= after.head
-      and is_within_line(text, after.anchor, after.head))
-}
-
-spec fn has_widened(text: [u8], before: SelectionSet, after: SelectionSet) -> Bool {
-  opaque
-  any widened: List<Selection> {
-    widened.size == before.items.size
-      and after.is_made_of(widened, widened[before.primary])
-      and every index, selection in before.items { is_widened(text, selection, widened[index]) }
-  }
-}
-
-// Says what `add_next` may do. This leaves open which match is next, and where a word ends.
-pub spec fn has_added_next(
-  text: [u8],
-  scope: Scope,
-  before: SelectionSet,
-  after: SelectionSet,
-) -> Bool {
-  opaque
-  if before.items[before.primary].is_empty() {
-    has_widened(text, before, after)
-  } else {
-    identical(after, before) or any found: Selection {
-      is_match(text, before, scope, found) and after.is_made_of(before.items + [found], found)
-    }
-  }
-}
-
-// Says that matches were added and nothing else, and that no selection of text was changed.
-spec fn has_added_matches(
-  text: [u8],
-  scope: Scope,
-  before: SelectionSet,
-  after: SelectionSet,
-) -> Bool {
-  before.items.all(selection => selection.is_empty() or after.items.has(selection))
-    and after.items.all(item => before.items.has(item) or is_match(text, before, scope, item))
-}
-
-// Says what `add_all` may do. This leaves open whether it finds every match.
-pub spec fn has_added_all(
-  text: [u8],
-  scope: Scope,
-  before: SelectionSet,
-  after: SelectionSet,
-) -> Bool {
-  opaque
-  any start: SelectionSet {
-    is_from_caret = before.items[before.primary].is_empty()
-    (if is_from_caret { has_widened(text, before, start) } else { identical(start, before) })
-      and has_added_matches(text, scope, start, after)
-      and after.items[after.primary] == start.items[start.primary]
-  }
-}
-
-// Says that a skip is a next match, and then a drop of the selection that was primary.
-pub spec fn has_skipped(
-  text: [u8],
-  scope: Scope,
-  before: SelectionSet,
-  after: SelectionSet,
-) -> Bool {
-  opaque
-  skipped = before.items[before.primary]
-  if skipped.is_empty() { return has_added_next(text, scope, before, after) }
-  any added: SelectionSet {
-    has_added_next(text, scope, before, added)
-      and any index, item in added.items { item == skipped and has_removed(added, index, after) }
-  }
-}
-
-// Says that the last selection that `at` is in was removed. If it's in none, nothing changed.
-pub spec fn has_dropped(at: Size, before: SelectionSet, after: SelectionSet) -> Bool {
-  opaque
-  if every item in before.items { at < item.start() or item.end() < at } {
-    return identical(after, before)
-  }
-
-  any index, item in before.items {
-    item.start() <= at <= item.end()
-      and every later in index + 1..before.items.size { at < before.items[later].start() }
-      and has_removed(before, index, after)
-  }
-}
-
-spec fn has_removed(before: SelectionSet, index: Size, after: SelectionSet) -> Bool {
-  if before.items.size == 1 { identical(after, before) } else { after.is_without(before, index) }
-}
-
-// Says that the scope passes over what it did before, any text that's no longer selected, and
-// nothing else. If the selections are the same, so is everything else.
-pub spec fn Scope.follows(self, earlier: Scope, before: SelectionSet, after: SelectionSet) -> Bool {
-  earlier.passed_over.is_prefix_of(@passed_over)
-    and every selection in before.items {
-      selection.is_empty() or holds(after.items, selection) or @passed_over.has(selection)
-    }
-    and every passed in @passed_over {
-      earlier.passed_over.has(passed)
-        or (before.items.has(passed) and not holds(after.items, passed))
-    }
-    and if after.items == before.items { identical(after, before) and identical(self, earlier) }
-}
-
-pub fn add_next(text: Str, edit set: SelectionSet, edit scope: Scope) {
-  proved require are_in(set.items, text) and scope.is_in(text)
-
-  claim are_in(set.items, text) and has_added_next(text, old scope, old set, set)
-  claim every selection in (old set).items { holds(set.items, selection) }
-  claim scope.follows(old scope, old set, set) and scope.passed_over == old scope.passed_over
-  claim if not (old set).items[(old set).primary].is_empty() {
-    has_added_matches(text, old scope, old set, set) and identical(scope, old scope)
-  }
-
-  if set.items[set.primary].is_empty() {
-    select_words(text, edit set, edit scope)
-  } else if next_match(text, set, scope) is some(found) {
-    set.add([found], 0)
-    proof selections.disjoint_ones_stay(set, (old set).items + [found], found)
-  }
-}
-
-pub fn add_all(text: Str, edit set: SelectionSet, edit scope: Scope) {
-  proved require are_in(set.items, text) and scope.is_in(text)
-
-  claim are_in(set.items, text) and has_added_all(text, old scope, old set, set)
-  claim every selection in (old set).items { holds(set.items, selection) }
-  claim scope.follows(old scope, old set, set) and scope.passed_over == old scope.passed_over
-
-  if set.items[set.primary].is_empty() { select_words(text, edit set, edit scope) }
-  if set.items[set.primary].is_empty() { return }
-  add_matches(text, edit set, scope)
-
-  // A caret that became a word is gone, so a step that did that has changed the selections.
-  spec primary = (old set).items[(old set).primary]
-  prove holds([set.items[set.primary]], primary)
-  prove if primary.is_empty() { not set.items.has(primary) }
-}
-
-fn add_matches(text: Str, edit set: SelectionSet, scope: Scope) {
-  proved require are_in(set.items, text) and scope.is_in(text)
-  proved require not set.items[set.primary].is_empty()
-
-  claim are_in(set.items, text) and has_added_matches(text, scope, old set, set)
-  claim every selection in (old set).items { holds(set.items, selection) }
-  claim set.items[set.primary] == (old set).items[(old set).primary]
-
-  found = all_matches(text, set, scope)
-  spec wanted = set.items + found
-  set = SelectionSet(set.items + found, set.primary)
-  proof selections.disjoint_ones_stay(set, wanted, wanted[(old set).primary])
-}
-
-pub fn skip(text: Str, edit set: SelectionSet, edit scope: Scope) {
-  proved require are_in(set.items, text) and scope.is_in(text)
-
-  claim are_in(set.items, text) and has_skipped(text, old scope, old set, set)
-  claim scope.follows(old scope, old set, set)
-
-  skipped = set.items[set.primary]
-  add_next(text, edit set, edit scope)
-  if skipped.is_empty() { return }
-  drop_at(skipped.start(), edit set, edit scope)
-
-  // The skipped selection is gone, unless nothing has changed.
-  prove not set.items.has(skipped) or (identical(set, old set) and identical(scope, old scope))
-}
-
-// Removes the selection that `at` is in or at an end of, or the later of two that touch there.
-pub fn drop_at(at: Size, edit set: SelectionSet, edit scope: Scope) {
-  claim has_dropped(at, old set, set) and scope.follows(old scope, old set, set)
-  claim every item in set.items { (old set).items.has(item) }
-
-  if set.items.find_last_where(item => item.start() <= at <= item.end()) is some(index) {
-    pass_over(index, edit set, edit scope)
-  }
-}
-
-// Removes a selection, unless it's the only one, and keeps later matches out of its text.
-fn pass_over(index: Size, edit set: SelectionSet, edit scope: Scope) {
-  require index < set.items.size
-
-  if set.items.size == 1 { return }
-  if not set.items[index].is_empty() { scope.passed_over.push(set.items[index]) }
-  set.remove(index)
-}
-
-fn select_words(text: Str, edit set: SelectionSet, edit scope: Scope) {
-  proved require are_in(set.items, text) and set.items[set.primary].is_empty()
-
-  claim are_in(set.items, text) and has_widened(text, old set, set)
-  claim every selection in (old set).items { holds(set.items, selection) }
-  claim holds([set.items[set.primary]], (old set).items[(old set).primary])
-  claim scope.follows(old scope, old set, set) and scope.passed_over == old scope.passed_over
-
-  widened = with_words_selected(text, set)
-  if widened.items != set.items { scope.is_whole_words = true }
-  set = widened
-}
-
-fn next_match(text: Str, set: SelectionSet, scope: Scope) -> Selection? {
+pub fn next_match(text: Str, set: SelectionSet, scope: Scope) -> Selection? {
   proved require are_in(set.items, text) and scope.is_in(text)
   proved require not set.items[set.primary].is_empty()
 
@@ -263,7 +46,7 @@ fn next_match(text: Str, set: SelectionSet, scope: Scope) -> Selection? {
 
 // Next match takes a gap's first match, and then goes on from the end of that one. So whichever
 // gap it starts in, it ends up with these.
-fn all_matches(text: Str, set: SelectionSet, scope: Scope) -> List<Selection> {
+pub fn all_matches(text: Str, set: SelectionSet, scope: Scope) -> List<Selection> {
   proved require are_in(set.items, text) and scope.is_in(text)
   proved require not set.items[set.primary].is_empty()
 
@@ -359,37 +142,4 @@ fn find(text: Str, wanted: Str, is_whole_words: Bool, start: Size, end: Size) ->
     next = try occurrences.after(gap, wanted, at, stride)
     (at, stride) = (next, next - at)
   }
-}
-
-// Each caret selects the word that it touches, if there is one.
-fn with_words_selected(text: Str, set: SelectionSet) -> SelectionSet {
-  proved require are_in(set.items, text)
-
-  claim are_in(result.items, text)
-  claim has_widened(text, set, result)
-  claim every selection in set.items { holds(result.items, selection) }
-
-  var items = List<Selection>(), word: Selection? = none
-  for index, selection in set.items {
-    invariant items.size == index and are_in(items, text)
-    invariant every done in 0..index { is_widened(text, set.items[done], items[done]) }
-    invariant if word is some(last) {
-      last.is_in(text)
-        and is_within_line(text, last.anchor, last.head)
-        and every later in index..set.items.size { last.anchor <= set.items[later].head }
-    }
-
-    if not selection.is_empty() {
-      items.push(selection)
-      continue
-    }
-
-    // Carets in one word share a scan of it.
-    is_in_last_word = word is some(last) and selection.head <= last.end()
-    if not is_in_last_word { word = words.around(text, selection.head) }
-
-    items.push(word else selection)
-  }
-
-  SelectionSet(items, set.primary)
 }

@@ -1,7 +1,8 @@
 // Carries out the steps of a search, and remembers them so that they can be taken back.
 
-import ./matches { Scope }
+import ./actions
 import ./patches { Part }
+import ./scopes { Scope }
 import ./selections { Selection, SelectionSet, are_apart, are_in, holds }
 
 pub type Action = add_next | add_all | skip | drop_at(Size)
@@ -74,10 +75,10 @@ pub fn Search.advance(edit self, text: Str, edit set: SelectionSet, action: Acti
   claim are_in(set.items, text) and @is_in(text, set)
   claim @has_advanced(set, old self, old set)
   claim match action {
-    :add_next => matches.has_added_next(text, old @scope, old set, set)
-    :add_all => matches.has_added_all(text, old @scope, old set, set)
-    :skip => matches.has_skipped(text, old @scope, old set, set)
-    :drop_at(at) => matches.has_dropped(at, old set, set)
+    :add_next => actions.has_added_next(text, old @scope, old set, set)
+    :add_all => actions.has_added_all(text, old @scope, old set, set)
+    :skip => actions.has_skipped(text, old @scope, old set, set)
+    :drop_at(at) => actions.has_dropped(at, old set, set)
   }
 
   claim if action is :add_next | :add_all {
@@ -87,10 +88,10 @@ pub fn Search.advance(edit self, text: Str, edit set: SelectionSet, action: Acti
   before = copy set
   (is_whole_words, passed_count) = (@scope.is_whole_words, @scope.passed_over.size)
   match action {
-    :add_next => matches.add_next(text, edit set, edit @scope)
-    :add_all => matches.add_all(text, edit set, edit @scope)
-    :skip => matches.skip(text, edit set, edit @scope)
-    :drop_at(at) => matches.drop_at(at, edit set, edit @scope)
+    :add_next => actions.add_next(text, edit set, edit @scope)
+    :add_all => actions.add_all(text, edit set, edit @scope)
+    :skip => actions.skip(text, edit set, edit @scope)
+    :drop_at(at) => actions.drop_at(at, edit set, edit @scope)
   }
 
   if set.items == before.items { return }

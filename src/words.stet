@@ -1,9 +1,9 @@
-// Finds the edges of words. A word is a run of letters, numbers and underscores, in any script,
+// Finds and selects words. A word is a run of letters, numbers and underscores, in any script,
 // with the marks and signs that are written with them.
 
 import unicode
 import ./characters { Direction, is_stop, is_within_line }
-import ./selections { Selection }
+import ./selections { Selection, SelectionSet, are_in, holds }
 
 type Kind = word | symbol | blank | line_break
 
@@ -100,4 +100,54 @@ fn is_beside_word(text: Str, at: Size, direction: Direction) -> Bool {
   proved require is_stop(text, at)
 
   characters.beside(text, at, direction) is some(character) and kind_of(character) == :word
+}
+
+// Says that `after` is `before`, or that a bare caret has grown within its line.
+spec fn is_widened(text: [u8], before: Selection, after: Selection) -> Bool {
+  after == before
+    or (before.is_empty()
+      and after.anchor <= before.head <= after.head
+      and is_within_line(text, after.anchor, after.head))
+}
+
+pub spec fn has_widened(text: [u8], before: SelectionSet, after: SelectionSet) -> Bool {
+  opaque
+  any widened: List<Selection> {
+    widened.size == before.items.size
+      and after.is_made_of(widened, widened[before.primary])
+      and every index, selection in before.items { is_widened(text, selection, widened[index]) }
+  }
+}
+
+// Each caret selects the word that it touches, if there is one.
+pub fn select_at_carets(text: Str, set: SelectionSet) -> SelectionSet {
+  proved require are_in(set.items, text)
+
+  claim are_in(result.items, text)
+  claim has_widened(text, set, result)
+  claim every selection in set.items { holds(result.items, selection) }
+
+  var items = List<Selection>(), word: Selection? = none
+  for index, selection in set.items {
+    invariant items.size == index and are_in(items, text)
+    invariant every done in 0..index { is_widened(text, set.items[done], items[done]) }
+    invariant if word is some(last) {
+      last.is_in(text)
+        and is_within_line(text, last.anchor, last.head)
+        and every later in index..set.items.size { last.anchor <= set.items[later].head }
+    }
+
+    if not selection.is_empty() {
+      items.push(selection)
+      continue
+    }
+
+    // Carets in one word share a scan of it.
+    is_in_last_word = word is some(last) and selection.head <= last.end()
+    if not is_in_last_word { word = around(text, selection.head) }
+
+    items.push(word else selection)
+  }
+
+  SelectionSet(items, set.primary)
 }
