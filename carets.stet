@@ -7,6 +7,7 @@ import ./src/actions
 import ./src/characters
 import ./src/clipboard
 import ./src/columns
+import ./src/drops
 import ./src/edits
 import ./src/line_deletion
 import ./src/motions
@@ -326,11 +327,8 @@ pub fn Editor.apply(edit self, command: Command) -> ignorable Outcome {
     :add_next_match => actions.has_added_next(@text, old @search.scope, old @set, @set)
     :add_all_matches => actions.has_added_all(@text, old @search.scope, old @set, @set)
     :skip_match => actions.has_skipped(@text, old @search.scope, old @set, @set)
-    :drop(point) => actions.has_dropped(
-      regions.drop_offset(old @text, @tab_width, old @set, point),
-      old @set,
-      @set,
-    )
+    :drop(point) =>
+      drops.has_dropped(@text, regions.offset_at(old @text, @tab_width, point), old @set, @set)
     :take_back if (old @search).has_steps() => (old @search).leads_back_to(old @set, @search, @set)
     :take_back => identical(self, old self)
     :keep_primary => result.selections == [before[(old self).primary()]]
@@ -373,7 +371,9 @@ pub fn Editor.apply(edit self, command: Command) -> ignorable Outcome {
     :add_next_match => @advance(:add_next)
     :add_all_matches => @advance(:add_all)
     :skip_match => @advance(:skip)
-    :drop(point) => @advance(:drop_at(regions.drop_offset(@text, @tab_width, @set, point)))
+    :drop(point) => if drops.target_of(@text, @tab_width, @set, point) is some(index) {
+      @advance(:drop(index))
+    }
     :take_back => @search.take_back(@text, edit @set)
     :keep_primary => @set = SelectionSet([@set.items[@set.primary]], 0)
   }
@@ -433,4 +433,8 @@ fn Editor.move(edit self, motion: Motion, mode: motions.Mode) {
   @set = motions.moved(@text, @tab_width, @set, motion, mode)
 }
 
-fn Editor.advance(edit self, action: searches.Action) { @search.advance(@text, edit @set, action) }
+fn Editor.advance(edit self, action: searches.Action) {
+  proved require if action is :drop(index) { index < @set.items.size }
+
+  @search.advance(@text, edit @set, action)
+}

@@ -1,4 +1,4 @@
-// What each action of a search does to the selections and to the search's scope.
+// What next match, all matches and skip do to the selections, and to the search's scope.
 
 import ./matches { all_matches, is_match, next_match }
 import ./scopes { Scope, has_removed, pass_over }
@@ -65,20 +65,6 @@ pub spec fn has_skipped(
   }
 }
 
-// Says that the last selection that `at` is in was removed. If it's in none, nothing changed.
-pub spec fn has_dropped(at: Size, before: SelectionSet, after: SelectionSet) -> Bool {
-  opaque
-  if every item in before.items { at < item.start() or item.end() < at } {
-    return identical(after, before)
-  }
-
-  any index, item in before.items {
-    item.start() <= at <= item.end()
-      and every later in index + 1..before.items.size { at < before.items[later].start() }
-      and has_removed(before, index, after)
-  }
-}
-
 pub fn add_next(text: Str, edit set: SelectionSet, edit scope: Scope) {
   proved require are_in(set.items, text) and scope.is_in(text)
 
@@ -137,20 +123,11 @@ pub fn skip(text: Str, edit set: SelectionSet, edit scope: Scope) {
   skipped = set.items[set.primary]
   add_next(text, edit set, edit scope)
   if skipped.is_empty() { return }
-  drop_at(skipped.start(), edit set, edit scope)
+  index = set.items.find(skipped) else panic("adding a match changes no selection of text")
+  pass_over(index, edit set, edit scope)
 
   // The skipped selection is gone, unless nothing has changed.
   prove not set.items.has(skipped) or (identical(set, old set) and identical(scope, old scope))
-}
-
-// Removes the selection that `at` is in or at an end of, or the later of two that touch there.
-pub fn drop_at(at: Size, edit set: SelectionSet, edit scope: Scope) {
-  claim has_dropped(at, old set, set) and scope.follows(old scope, old set, set)
-  claim every item in set.items { (old set).items.has(item) }
-
-  if set.items.find_last_where(item => item.start() <= at <= item.end()) is some(index) {
-    pass_over(index, edit set, edit scope)
-  }
 }
 
 fn select_words(text: Str, edit set: SelectionSet, edit scope: Scope) {

@@ -26,6 +26,9 @@ pub type Ruler {
 
 data Glyph { size: Size, width: Int }
 
+// The text between two boundaries.
+pub data Span { start: Size, end: Size }
+
 pub fn Ruler.new(text: Str, line: Line, tab_width: TabWidth) -> Ruler {
   proved require line.is_in(text)
 
@@ -70,6 +73,28 @@ pub fn Ruler.character_in(edit self, column: Int) -> (Size, Size)? {
   @seek(column)
   glyph = try @ahead
   (@at, @at + glyph.size)
+}
+
+// Returns the invisible characters on both sides of a boundary, which may be none. Every boundary
+// among them is drawn in the same column.
+pub fn Ruler.invisible_run_at(self, offset: Size) -> Span {
+  require @line.has(offset)
+  proved require @text.is_boundary(offset)
+
+  claim @line.start <= result.start <= offset <= result.end <= @line.end
+
+  var run = Span { start: @line.start, end: offset }, at = @line.start
+  for character in unicode.graphemes(@text[@line.start..offset]) {
+    at += character.size
+    if @width_of(character) > 0 { run.start = at }
+  }
+
+  for character in unicode.graphemes(@text[offset..@line.end]) {
+    if @width_of(character) > 0 { break }
+    run.end += character.size
+  }
+
+  run
 }
 
 // Stops before the character that fills the column, or else at the end of the line.

@@ -1,9 +1,8 @@
 // Converts between selections and places on the screen, which is what clicks and drags give.
 
-import ./characters { is_within_line }
 import ./columns { Ruler, TabWidth }
 import ./lines
-import ./selections { Selection, SelectionSet, are_in, holds, is_edge }
+import ./selections { Selection, SelectionSet, are_in }
 
 // A place on the screen, counted from 0. One that's outside the text stands for the nearest line,
 // and the nearest place in it, since a drag can leave the text.
@@ -49,34 +48,6 @@ pub fn selections_in(text: Str, tab_width: TabWidth, region: Region) -> Selectio
 pub fn offset_at(text: Str, tab_width: TabWidth, point: Point) -> Size {
   var ruler = Ruler(text, lines.nearest(text, point.line), tab_width)
   ruler.offset_at(point.column)
-}
-
-// Returns the place that a drop on the point stands for. That's where a click goes, unless no
-// selection is there and some have an end that's drawn there, across invisible characters. Then
-// it's the last of those ends.
-pub fn drop_offset(text: Str, tab_width: TabWidth, set: SelectionSet, point: Point) -> Size {
-  proved require are_in(set.items, text)
-
-  claim {
-    clicked = offset_at(text, tab_width, point)
-    result == clicked
-      or (not holds(set.items, Selection.caret(clicked))
-        and is_within_line(text, min(clicked, result), max(clicked, result))
-        and is_edge(set.items, result))
-  }
-
-  clicked = offset_at(text, tab_width, point)
-  if set.items.any(item => item.start() <= clicked <= item.end()) { return clicked }
-
-  var ruler = Ruler(text, lines.around(text, clicked), tab_width), found = clicked
-  column = ruler.column_of(clicked)
-  for item in set.items {
-    for end in [item.start(), item.end()] {
-      if ruler.line.has(end) and ruler.column_of(end) == column { found = end }
-    }
-  }
-
-  found
 }
 
 fn rectangle(text: Str, tab_width: TabWidth, from: Point, to: Point) -> SelectionSet {

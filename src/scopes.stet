@@ -37,6 +37,9 @@ pub spec fn has_removed(before: SelectionSet, index: Size, after: SelectionSet) 
 pub fn pass_over(index: Size, edit set: SelectionSet, edit scope: Scope) {
   require index < set.items.size
 
+  claim has_removed(old set, index, set) and scope.follows(old scope, old set, set)
+  claim every item in set.items { (old set).items.has(item) }
+
   if set.items.size == 1 { return }
   if not set.items[index].is_empty() { scope.passed_over.push(set.items[index]) }
   set.remove(index)

@@ -5,7 +5,8 @@ import ./patches { Part }
 import ./scopes { Scope }
 import ./selections { Selection, SelectionSet, are_apart, are_in, holds }
 
-pub type Action = add_next | add_all | skip | drop_at(Size)
+// A drop is given the index of a selection.
+pub type Action = add_next | add_all | skip | drop(Size)
 
 // How things were before one step. It holds just what that step changed.
 data Step { parts: List<Part>, primary: Size, is_whole_words: Bool, passed_count: Size }
@@ -71,6 +72,7 @@ pub fn Search.new() -> Search {
 
 pub fn Search.advance(edit self, text: Str, edit set: SelectionSet, action: Action) {
   proved require are_in(set.items, text) and @is_in(text, set)
+  proved require if action is :drop(index) { index < set.items.size }
 
   claim are_in(set.items, text) and @is_in(text, set)
   claim @has_advanced(set, old self, old set)
@@ -78,7 +80,7 @@ pub fn Search.advance(edit self, text: Str, edit set: SelectionSet, action: Acti
     :add_next => actions.has_added_next(text, old @scope, old set, set)
     :add_all => actions.has_added_all(text, old @scope, old set, set)
     :skip => actions.has_skipped(text, old @scope, old set, set)
-    :drop_at(at) => actions.has_dropped(at, old set, set)
+    :drop(index) => scopes.has_removed(old set, index, set)
   }
 
   claim if action is :add_next | :add_all {
@@ -91,7 +93,7 @@ pub fn Search.advance(edit self, text: Str, edit set: SelectionSet, action: Acti
     :add_next => actions.add_next(text, edit set, edit @scope)
     :add_all => actions.add_all(text, edit set, edit @scope)
     :skip => actions.skip(text, edit set, edit @scope)
-    :drop_at(at) => actions.drop_at(at, edit set, edit @scope)
+    :drop(index) => scopes.pass_over(index, edit set, edit @scope)
   }
 
   if set.items == before.items { return }
