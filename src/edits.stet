@@ -122,7 +122,7 @@ pub fn replace_selections(
     Edit { start: selection.start(), end: selection.end(), text: pieces[index] }
   })
 
-  (edits, carets) = make(edit text, all)
+  (edits, carets) = apply_leaving_carets(edit text, all)
   prove every index, selection in selections.items {
     lands_on(text, edits, selection, carets[index])
   } by {
@@ -136,9 +136,10 @@ pub fn replace_selections(
   edits
 }
 
-// Makes the edits. Returns those that remove or insert something, and a caret at the end of each
-// one's text, including the others'.
-pub fn make(edit text: Text, all: [Edit]) -> (List<Edit>, List<Selection>) {
+// Applies the edits to the text. Returns the edits to report, and one caret for each of `all`, at
+// the end of its new text. An edit that removes and inserts nothing isn't reported, but it still
+// leaves a caret.
+pub fn apply_leaving_carets(edit text: Text, all: [Edit]) -> (List<Edit>, List<Selection>) {
   proved require are_in_order(all)
   proved require every change in all { is_stop(text, change.start) and is_stop(text, change.end) }
 

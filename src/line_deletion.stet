@@ -80,23 +80,22 @@ pub fn delete(edit text: Text, tab_width: TabWidth, edit set: SelectionSet) -> L
   claim are_in(set.items, text)
   claim every caret in set.items { caret.is_empty() and caret.preferred_column is not none }
 
-  // Each caret keeps the column that moving down would aim for.
-  aimed = motions.targets_of(text, tab_width, set.items, :down)
+  columns = motions.columns_of(text, tab_width, set.items)
   blocks = blocks_of(text, set.items)
   var removals = List<Edit>()
   for block in blocks { removals.push(removal_of(text, block)) }
   proof removing_blocks(text, set.items, blocks, removals)
-  (changes, gaps) = edits.make(edit text, removals)
-  prove gaps.size == blocks.size and aimed.size == set.items.size
+  (changes, carets) = edits.apply_leaving_carets(edit text, removals)
+  prove carets.size == blocks.size
 
-  var carets = List<Selection>()
+  // Each selection takes the caret that its block left, and goes along that line to its column.
+  var unaligned = List<Selection>()
   for index, selection in set.items {
-    gap = gaps[blocks.partition_point(block => block.end < selection.start())]
-    carets.push(Selection { ..gap, preferred_column: aimed[index].preferred_column })
+    caret = carets[blocks.partition_point(block => block.end < selection.start())]
+    unaligned.push(Selection { ..caret, preferred_column: columns[index] })
   }
 
-  motions.align(text, tab_width, edit carets)
-  set = SelectionSet(carets, set.primary)
+  set = SelectionSet(motions.in_columns(text, tab_width, unaligned), set.primary)
   changes
 }
 

@@ -191,8 +191,7 @@ pub fn add_carets(text: Str, tab_width: TabWidth, edit set: SelectionSet, direct
   outermost = lines.around(text, edge_of(text, direction))
   sources = set.items.filter(selection => not outermost.has(selection.head))
   if sources.is_empty() { return }
-  motion: Motion = if direction == :backward { :up } else { :down }
-  added = vertical_targets(text, tab_width, sources, motion)
+  added = in_columns(text, tab_width, sources, direction)
   farthest = if direction == :backward { 0 } else { added.size - 1 }
   set.add(added, farthest)
 }
@@ -209,7 +208,7 @@ pub fn targets_of(
   claim are_targets(text, motion, selections, result)
 
   if motion is :up | :down {
-    vertical_targets(text, tab_width, selections, motion)
+    in_columns(text, tab_width, selections, direction_of(motion))
   } else {
     scan(text, selections, motion)
   }
@@ -263,28 +262,55 @@ fn step(text: Str, from: Size, motion: Motion) -> Size {
   }
 }
 
-fn vertical_targets(
+// Returns the column that each selection's caret keeps to.
+pub fn columns_of(text: Str, tab_width: TabWidth, selections: [Selection]) -> List<Int> {
+  proved require are_in(selections, text)
+
+  claim result.size == selections.size
+
+  var columns = List<Int>(), ruler = Ruler(text, lines.nearest(text, 0), tab_width)
+  for selection in selections {
+    if not ruler.line.has(selection.head) {
+      ruler = Ruler(text, lines.around(text, selection.head), tab_width)
+    }
+
+    columns.push(column_for(selection, edit ruler))
+  }
+
+  columns
+}
+
+// A caret keeps to its preferred column, or else to the one that it's in.
+fn column_for(selection: Selection, edit ruler: Ruler) -> Int {
+  proved require selection.is_in(ruler.text) and ruler.line.has(selection.head)
+
+  selection.preferred_column else ruler.column_of(selection.head)
+}
+
+// Returns a caret for each selection, in the column that it keeps to. That's on its own line, or
+// given a direction, on the next line that way. If there's no such line, it's at the text's edge.
+pub fn in_columns(
   text: Str,
   tab_width: TabWidth,
   selections: [Selection],
-  motion: Motion,
+  direction: Direction? = none,
 ) -> List<Selection> {
-  proved require are_in(selections, text) and motion is :up | :down
+  proved require are_in(selections, text)
 
-  claim are_targets(text, motion, selections, result)
+  claim result.size == selections.size
+  claim every index, target in result { is_in_column(text, direction, selections[index], target) }
 
-  direction = direction_of(motion)
   var targets = List<Selection>(), aims = List<Aim>()
   while selections.get(targets.size) is some(first) {
     invariant every index in 0..targets.size {
-      is_target(text, motion, selections[index], targets[index])
+      is_in_column(text, direction, selections[index], targets[index])
     }
 
     // The carets on one line share their rulers.
     line = lines.around(text, first.head)
-    neighbor = line.neighbor(text, direction)
-    at = neighbor?.start else edge_of(text, direction)
-    proof line_by_line(text, motion, line, neighbor)
+    landing = if direction is some(way) { line.neighbor(text, way) } else { some(line) }
+    at = landing?.start else if direction == :backward { line.start } else { line.end }
+    proof if direction is some(way) { line_by_line(text, vertical(way), line, landing) }
     var ruler = Ruler(text, line, tab_width)
     aims.clear()
     while selections.get(targets.size) is some(selection) and line.has(selection.head) {
@@ -294,38 +320,29 @@ fn vertical_targets(
           and targets[aim.index].preferred_column == aim.column
       }
 
-      column = selection.preferred_column else ruler.column_of(selection.head)
+      column = column_for(selection, edit ruler)
       aims.push(Aim { index: targets.size, column })
       targets.push(Selection { anchor: at, head: at, preferred_column: column })
     }
 
-    if neighbor is some(next) { place(Ruler(text, next, tab_width), edit aims, edit targets) }
+    if landing is some(there) {
+      place(Ruler(text, there, tab_width), edit aims, edit targets)
+    }
   }
 
   targets
 }
 
-// Moves each caret along its own line to its preferred column, if it has one.
-pub fn align(text: Str, tab_width: TabWidth, edit carets: [Selection]) {
-  proved require are_in(carets, text)
+spec fn is_in_column(text: Str, direction: Direction?, from: Selection, to: Selection) -> Bool {
+  if direction is some(way) { return is_target(text, vertical(way), from, to) }
+  to.is_empty()
+    and to.is_in(text)
+    and to.preferred_column is some(column)
+    and column == (from.preferred_column else column)
+}
 
-  claim are_in(carets, text) and carets.size == old carets.size
-  claim every index, caret in carets {
-    caret.preferred_column == (old carets)[index].preferred_column
-      and if (old carets)[index].is_empty() { caret.is_empty() }
-  }
-
-  var done: Size = 0, aims = List<Aim>()
-  while carets.get(done) is some(first) {
-    line = lines.around(text, first.head)
-    aims.clear()
-    while carets.get(done) is some(caret) and line.has(caret.head) {
-      if caret.preferred_column is some(column) { aims.push(Aim { index: done, column }) }
-      done += 1
-    }
-
-    place(Ruler(text, line, tab_width), edit aims, edit carets)
-  }
+spec fn vertical(direction: Direction) -> Motion {
+  if direction == :backward { :up } else { :down }
 }
 
 // The column that the target at `index` should be in.
