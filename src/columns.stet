@@ -62,17 +62,31 @@ pub fn Ruler.offset_at(edit self, column: Int) -> Size {
   if @ahead is some(glyph) and column - @column > glyph.width / 2 { @at + glyph.size } else { @at }
 }
 
-// Returns the start and the end of the character that fills the column, if the line reaches it.
-pub fn Ruler.character_in(edit self, column: Int) -> (Size, Size)? {
+// Returns the character that fills the column, if the line reaches it.
+pub fn Ruler.character_in(edit self, column: Int) -> Span? {
   require column >= 0
 
-  claim if result is some((start, end)) {
-    is_stop(@text, start) and is_stop(@text, end) and @line.has(start) and @line.has(end)
+  claim if result is some(character) {
+    is_stop(@text, character.start)
+      and is_stop(@text, character.end)
+      and @line.has(character.start)
+      and @line.has(character.end)
   }
 
   @seek(column)
   glyph = try @ahead
-  (@at, @at + glyph.size)
+  Span { start: @at, end: @at + glyph.size }
+}
+
+// Says whether any of the text between two boundaries takes a column.
+pub fn Ruler.shows_any(self, start: Size, end: Size) -> Bool {
+  proved require start <= end and @text.is_boundary(start) and @text.is_boundary(end)
+
+  for character in unicode.graphemes(@text[start..end]) {
+    if @is_visible(character) { return true }
+  }
+
+  false
 }
 
 // Returns the invisible characters on both sides of a boundary, which may be none. Every boundary
@@ -86,11 +100,11 @@ pub fn Ruler.invisible_run_at(self, offset: Size) -> Span {
   var run = Span { start: @line.start, end: offset }, at = @line.start
   for character in unicode.graphemes(@text[@line.start..offset]) {
     at += character.size
-    if @width_of(character) > 0 { run.start = at }
+    if @is_visible(character) { run.start = at }
   }
 
   for character in unicode.graphemes(@text[offset..@line.end]) {
-    if @width_of(character) > 0 { break }
+    if @is_visible(character) { break }
     run.end += character.size
   }
 
@@ -124,19 +138,6 @@ fn Ruler.advance_to(edit self, column: Int) {
   }
 }
 
-// Says whether the text takes no columns, wherever it is in a line. That's true if it's empty.
-pub fn is_invisible(text: Str) -> Bool {
-  for character in unicode.graphemes(text) {
-    if character == "\t" or unicode.display_width(character) > 0 { return false }
-  }
-
-  true
-}
-
-// Nothing that fits in memory is wide enough to overflow this, but the unicode package doesn't
-// claim that a character's width is limited by its size.
-pub fn add_columns(column: Int, width: Int) -> Int { column + width }
-
 fn Ruler.rewind(edit self) {
   @at = @line.start
   @column = 0
@@ -151,3 +152,10 @@ fn Ruler.width_of(self, character: Str) -> Int {
     unicode.display_width(character)
   }
 }
+
+// A tab takes at least one column wherever it is, so this holds for any character of the line.
+fn Ruler.is_visible(self, character: Str) -> Bool { @width_of(character) > 0 }
+
+// Nothing that fits in memory is wide enough to overflow this, but the unicode package doesn't
+// claim that a character's width is limited by its size.
+pub fn add_columns(column: Int, width: Int) -> Int { column + width }

@@ -68,18 +68,19 @@ fn row_in(text: Str, tab_width: TabWidth, line: lines.Line, from: Int, to: Int) 
 
   claim result.is_in(text) and line.has(result.anchor) and line.has(result.head)
 
+  // Each edge goes to its nearer side, and the row starts out facing right.
   var ruler = Ruler(text, line, tab_width)
-  var anchor = ruler.offset_at(from), head = ruler.offset_at(to)
-
-  // The edges can both miss a tab or a wide character that's only partly between them.
   (left, right) = (max(min(from, to), 0), max(from, to))
-  (low, high) = (min(anchor, head), max(anchor, head))
-  needs_more = left < right and columns.is_invisible(text[low..high])
-  if needs_more and ruler.character_in(left) is some(character) {
-    (start, end) = (min(low, character.0), max(high, character.1))
-    (anchor, head) = if from < to { (start, end) } else { (end, start) }
+  var row = Selection { anchor: ruler.offset_at(left), head: ruler.offset_at(right) }
+
+  // If that selects nothing visible, it takes in the leftmost character between the edges, whole.
+  is_missed = left < right and not ruler.shows_any(row.start(), row.end())
+  if is_missed and ruler.character_in(left) is some(leftmost) {
+    row = Selection { anchor: min(row.anchor, leftmost.start), head: max(row.head, leftmost.end) }
   }
 
+  // It faces the way of the drag.
+  (anchor, head) = if from <= to { (row.anchor, row.head) } else { (row.head, row.anchor) }
   Selection { anchor, head, preferred_column: to }
 }
 
