@@ -2,8 +2,7 @@
 
 import carets { Editor, Motion, Point, Selection }
 import ./pictures { after, editor_of, picture_of }
-
-const mark = "\u{feff}"
+import ./texts { mark }
 
 test "typing in a new editor goes after the mark" {
   expect after("{mark}ab", [:insert("#")]) == "{mark}#|ab"

@@ -37,8 +37,15 @@ pub fn picture_of(editor: Editor) -> Text {
   picture
 }
 
-pub fn after(picture: Str, commands: [Command]) -> Text {
-  var editor = editor_of(picture)
+// Gives the commands, and returns the picture and the index of the primary selection.
+pub fn press(edit editor: Editor, commands: [Command]) -> ignorable (Text, Size) {
   for command in commands { editor.apply(command) }
-  picture_of(editor)
+  (picture_of(editor), editor.primary())
 }
+
+pub fn after_with_primary(picture: Str, commands: [Command]) -> (Text, Size) {
+  var editor = editor_of(picture)
+  press(edit editor, commands)
+}
+
+pub fn after(picture: Str, commands: [Command]) -> Text { after_with_primary(picture, commands).0 }

@@ -1,7 +1,7 @@
 // What a search remembers, and what ends it.
 
 import carets { Command, Editor, Point, Region, Selection }
-import ./pictures { after, editor_of, picture_of }
+import ./pictures { after, after_with_primary, editor_of, picture_of, press }
 
 const next = Command.add_next_match
 const all = Command.add_all_matches
@@ -10,23 +10,10 @@ const back = Command.take_back
 
 fn drop(line: Int, column: Int) -> Command { :drop(Point { line, column }) }
 
-// Gives the commands, and returns the picture and the index of the primary selection.
-fn press(edit editor: Editor, commands: [Command]) -> (Text, Size) {
-  for command in commands { editor.apply(command) }
-  (picture_of(editor), editor.primary())
-}
-
-fn pressed(picture: Str, commands: [Command]) -> (Text, Size) {
-  var editor = editor_of(picture)
-  press(edit editor, commands)
-}
-
 test "from a caret, a search takes only whole words, even after a copy" {
   var editor = editor_of("i|d valid id_2 (id) idé")
-  for command in [next, :copy_selected, next, next] { editor.apply(command) }
-  expect picture_of(editor) == "^id| valid id_2 (^id|) idé"
-  editor.apply(:insert("key"))
-  expect picture_of(editor) == "key| valid id_2 (key|) idé"
+  expect press(edit editor, [next, :copy_selected, next, next]).0 == "^id| valid id_2 (^id|) idé"
+  expect press(edit editor, [:insert("key")]).0 == "key| valid id_2 (key|) idé"
 }
 
 test "a whole word may be beside a mark, a line break or an end of the text" {
@@ -59,13 +46,13 @@ test "setting the selections ends the search, unless it's refused" {
 }
 
 test "all matches keeps the primary selection" {
-  expect pressed("n + len(|n)\n\tn2 = n", [all]) == ("^n| + len(^n|)\n\tn2 = ^n|", 1)
-  expect pressed("aaa^aa|aa", [all]) == ("^aa|a^aa|^aa|", 1)
-  expect pressed("a|b ab «ab» ab", [all]) == ("^ab| ^ab| «ab» ^ab|", 2)
+  expect after_with_primary("n + len(|n)\n\tn2 = n", [all]) == ("^n| + len(^n|)\n\tn2 = ^n|", 1)
+  expect after_with_primary("aaa^aa|aa", [all]) == ("^aa|a^aa|^aa|", 1)
+  expect after_with_primary("a|b ab «ab» ab", [all]) == ("^ab| ^ab| «ab» ^ab|", 2)
 }
 
 test "all matches only selects words if the primary caret has none" {
-  expect pressed("|a a + | a", [all]) == ("^a| a + | a", 1)
+  expect after_with_primary("|a a + | a", [all]) == ("^a| a + | a", 1)
 }
 
 test "a dropped match stays out of the search" {
@@ -76,15 +63,15 @@ test "a dropped match stays out of the search" {
 }
 
 test "a drop takes the later of two that touch, but never the only selection" {
-  expect pressed("^ab|^ab|", [drop(0, 2)]) == ("^ab|ab", 0)
-  expect pressed("^ab|^ab|", [drop(0, 2), drop(0, 1)]) == ("^ab|ab", 0)
-  expect pressed("^ab| ab", [drop(0, 1), next, drop(0, 9), next]) == ("^ab| ab", 0)
+  expect after_with_primary("^ab|^ab|", [drop(0, 2)]) == ("^ab|ab", 0)
+  expect after_with_primary("^ab|^ab|", [drop(0, 2), drop(0, 1)]) == ("^ab|ab", 0)
+  expect after_with_primary("^ab| ab", [drop(0, 1), next, drop(0, 9), next]) == ("^ab| ab", 0)
 }
 
 test "a drop takes a bare caret only at its own place" {
-  expect pressed("|a\n|b\n|c", [drop(2, 0)]) == ("|a\n|b\nc", 1)
-  expect pressed("|a\n|b\n|c", [drop(2, 0), drop(0, 1)]) == ("|a\n|b\nc", 1)
-  expect pressed("|a\n|b\n|c", [drop(2, 0), drop(0, 1), back]) == ("|a\n|b\n|c", 2)
+  expect after_with_primary("|a\n|b\n|c", [drop(2, 0)]) == ("|a\n|b\nc", 1)
+  expect after_with_primary("|a\n|b\n|c", [drop(2, 0), drop(0, 1)]) == ("|a\n|b\nc", 1)
+  expect after_with_primary("|a\n|b\n|c", [drop(2, 0), drop(0, 1), back]) == ("|a\n|b\n|c", 2)
 }
 
 test "a drop takes a caret that's drawn at its place, across invisible characters" {
@@ -96,7 +83,8 @@ test "a drop takes a caret that's drawn at its place, across invisible character
 }
 
 test "a match that's dropped where its end is drawn stays out of the search" {
-  expect pressed("|id\u{200b} id id", [all, drop(0, 2), all]) == ("id\u{200b} ^id| ^id|", 1)
+  expect after_with_primary("|id\u{200b} id id", [all, drop(0, 2), all])
+    == ("id\u{200b} ^id| ^id|", 1)
 }
 
 test "a drop prefers what's at the place of a click, and then the last that's drawn there" {
@@ -111,28 +99,31 @@ test "a drop goes by the column of a click's place, and not that of the point" {
 }
 
 test "the primary selection stays if another is dropped, and otherwise goes to the one before" {
-  expect pressed("x ^x| x", [all, drop(0, 0)]) == ("x ^x| ^x|", 0)
-  expect pressed("x ^x| x", [all, drop(0, 5)]) == ("^x| ^x| x", 1)
-  expect pressed("x ^x| x", [all, drop(0, 3)]) == ("^x| x ^x|", 0)
-  expect pressed("^x| x x", [all, drop(0, 1)]) == ("x ^x| ^x|", 1)
+  expect after_with_primary("x ^x| x", [all, drop(0, 0)]) == ("x ^x| ^x|", 0)
+  expect after_with_primary("x ^x| x", [all, drop(0, 5)]) == ("^x| ^x| x", 1)
+  expect after_with_primary("x ^x| x", [all, drop(0, 3)]) == ("^x| x ^x|", 0)
+  expect after_with_primary("^x| x x", [all, drop(0, 1)]) == ("x ^x| ^x|", 1)
 }
 
 test "no match overlaps even part of dropped text, until the search ends" {
-  expect pressed("a^b| ab ^ab|", [drop(0, 1), all]) == ("ab ^ab| ^ab|", 1)
-  expect pressed("a^b| ab ^ab|", [drop(0, 1), :keep_primary, all]) == ("^ab| ^ab| ^ab|", 2)
+  expect after_with_primary("a^b| ab ^ab|", [drop(0, 1), all]) == ("ab ^ab| ^ab|", 1)
+  expect after_with_primary("a^b| ab ^ab|", [drop(0, 1), :keep_primary, all])
+    == ("^ab| ^ab| ^ab|", 2)
 }
 
 test "dropping a bare caret passes over no text" {
-  expect pressed("a|b ^ab|", [drop(0, 1), next]) == ("^ab| ^ab|", 0)
+  expect after_with_primary("a|b ^ab|", [drop(0, 1), next]) == ("^ab| ^ab|", 0)
 }
 
 test "a caret selects its whole word, even if part of that was dropped" {
-  expect pressed("^va|lid| valid", [drop(0, 0), all]) == ("^valid| ^valid|", 0)
+  expect after_with_primary("^va|lid| valid", [drop(0, 0), all]) == ("^valid| ^valid|", 0)
 }
 
 test "any caret that selects a word starts the search for whole words" {
-  expect pressed("|id valid id + |", [next, drop(0, 99), all]) == ("^id| valid ^id| + ", 0)
-  expect pressed("^id| valid id + |", [next, drop(0, 99), all]) == ("^id| val^id| ^id| + ", 0)
+  expect after_with_primary("|id valid id + |", [next, drop(0, 99), all])
+    == ("^id| valid ^id| + ", 0)
+  expect after_with_primary("^id| valid id + |", [next, drop(0, 99), all])
+    == ("^id| val^id| ^id| + ", 0)
 }
 
 test "in a search for whole words, a match of symbols has no word beside it either" {
@@ -149,19 +140,19 @@ test "a skipped match stays out of the search, even after wrapping around" {
 }
 
 test "the last match can be skipped, but not the only selection" {
-  expect pressed("x ^x| x", [next, next, skip]) == ("x ^x| ^x|", 1)
-  expect pressed("^x| y", [skip]) == ("^x| y", 0)
-  expect pressed("^x| x x", List.filled(each(2, 3), skip)) == ("x x ^x|", 0)
+  expect after_with_primary("x ^x| x", [next, next, skip]) == ("x ^x| ^x|", 1)
+  expect after_with_primary("^x| y", [skip]) == ("^x| y", 0)
+  expect after_with_primary("^x| x x", List.filled(each(2, 3), skip)) == ("x x ^x|", 0)
 }
 
 test "a skip drops its own selection, and not one that touches it" {
-  expect pressed("^x|xx", [next, skip]) == ("^x|x^x|", 1)
+  expect after_with_primary("^x|xx", [next, skip]) == ("^x|x^x|", 1)
 }
 
 test "from a bare caret, a skip only selects words" {
-  expect pressed("|id valid id", [skip]) == ("^id| valid id", 0)
-  expect pressed("|id valid id", [skip, skip]) == ("id valid ^id|", 0)
-  expect pressed("+| +|", [skip]) == ("+| +|", 1)
+  expect after_with_primary("|id valid id", [skip]) == ("^id| valid id", 0)
+  expect after_with_primary("|id valid id", [skip, skip]) == ("id valid ^id|", 0)
+  expect after_with_primary("+| +|", [skip]) == ("+| +|", 1)
 }
 
 test "take back goes a step at a time, as far as the start of the search" {
@@ -190,18 +181,18 @@ test "take back restores absorbed carets, directions and preferred columns" {
 }
 
 test "taking back a caret's word ends the search for whole words" {
-  expect pressed("^id| valid |x", [next, drop(0, 9), all]) == ("^id| valid x", 0)
-  expect pressed("^id| valid |x", [next, back, drop(0, 9), all]) == ("^id| val^id| x", 0)
+  expect after_with_primary("^id| valid |x", [next, drop(0, 9), all]) == ("^id| valid x", 0)
+  expect after_with_primary("^id| valid |x", [next, back, drop(0, 9), all]) == ("^id| val^id| x", 0)
 }
 
 test "take back passes a copy, but not the end of a search" {
-  expect pressed("^x| x", [next, :copy_selected, back]) == ("^x| x", 0)
-  expect pressed("^x| x", [next, :add_above, back]) == ("^x| ^x|", 1)
+  expect after_with_primary("^x| x", [next, :copy_selected, back]) == ("^x| x", 0)
+  expect after_with_primary("^x| x", [next, :add_above, back]) == ("^x| ^x|", 1)
 }
 
 test "a kept copy of an editor has its own search" {
   var editor = editor_of("|x x x")
-  _ = press(edit editor, [next, next])
+  press(edit editor, [next, next])
   var kept = copy editor
   expect press(edit editor, [skip, :insert("y")]) == ("y| x y|", 1)
   expect press(edit kept, [all]) == ("^x| ^x| ^x|", 1)
@@ -210,6 +201,6 @@ test "a kept copy of an editor has its own search" {
 
 test "the rename in README.md" {
   var editor = Editor("id = next()\n// A new id.\nif valid(id): save('id', id)")
-  _ = press(edit editor, [next, next, skip, all, drop(2, 26), back, drop(2, 21), :insert("key")])
+  press(edit editor, [next, next, skip, all, drop(2, 26), back, drop(2, 21), :insert("key")])
   expect editor.text == "key = next()\n// A new id.\nif valid(key): save('id', key)"
 }

@@ -2,8 +2,8 @@
 
 import carets { Command, Editor, Motion, Outcome, Point, Region, Selection }
 import random
-import unicode
 import ./model { Model }
+import ./texts { boundaries_of, lines_in, mark }
 
 // Few enough that matches are common, and including some that join into one character.
 const plain: List<Text> = ["a", "a", "b", "ab", "_", " ", "+", "\t", "\n", "\n", "\n"]
@@ -27,8 +27,6 @@ fn text_of(edit rng: random.Rng, pieces: Size) -> Text {
 
   text
 }
-
-const mark = "\u{feff}"
 
 // A text to edit, which often starts with a byte order mark, or has one that's nearly at the start.
 fn document_of(edit rng: random.Rng, pieces: Size) -> Text {
@@ -87,15 +85,6 @@ fn search_command_of(edit rng: random.Rng) -> Command {
     5 | 6 => :take_back
     else => :add_next_match
   }
-}
-
-fn boundaries_of(text: Str) -> List<Size> {
-  var boundaries: List<Size> = [0]
-  for character in unicode.graphemes(text) {
-    boundaries.push(boundaries[boundaries.size - 1] + character.size)
-  }
-
-  boundaries
 }
 
 // These are the harms, stated with no help from the model.
@@ -207,10 +196,6 @@ fn check_line_deletion(before: Editor, after: Editor) {
   }
 
   expect lines_in(after.text[start..]) == if kept.is_empty() { [""] } else { kept }
-}
-
-fn lines_in(text: Str) -> List<Text> {
-  text.replace("\r\n", "\n").split('\n').map(line => copy line)
 }
 
 fn delete_lines_of(text: Str, wanted: [Selection], primary: Size) {
