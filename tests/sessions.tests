@@ -2,162 +2,33 @@
 
 import carets { Command, Editor, Motion, Outcome, Point, Region, Selection }
 import random
-import ./model { Model }
+import ./generators {
+  command_of, document_of, document_with_invisibles, point_of, repetitive_document_of,
+  search_command_of, selections_of, text_of,
+}
+import ./rules { check_rules }
 import ./texts { boundaries_of, lines_in, mark }
-
-// Few enough that matches are common, and including some that join into one character.
-const plain: List<Text> = ["a", "a", "b", "ab", "_", " ", "+", "\t", "\n", "\n", "\n"]
-const awkward: List<Text> = ["\r\n", "\r", "日", "\u{301}", "\u{feff}", "\u{200d}", "🇫", "👩"]
-
-// Two numerals, a sign that joins the character after it, a Hangul letter that joins itself, a
-// Burmese vowel sign that doesn't join its letter, and an escape.
-const rare: List<Text> = ["7", "²", "\u{600}", "\u{1100}", "\u{102c}", "\u{1b}"]
-
-fn text_of(edit rng: random.Rng, pieces: Size) -> Text {
-  var text = ""
-  for _ in 0..pieces {
-    from = match rng.below(16) {
-      0..=3 => awkward[..]
-      4 => rare[..]
-      else => plain[..]
-    }
-
-    text.add(from[rng.below(from.size)])
-  }
-
-  text
-}
-
-// A text to edit, which often starts with a byte order mark, or has one that's nearly at the start.
-fn document_of(edit rng: random.Rng, pieces: Size) -> Text {
-  start = match rng.below(8) {
-    0 | 1 => copy mark
-    2 => text_of(edit rng, 1) + mark
-    else => ""
-  }
-
-  start + text_of(edit rng, pieces)
-}
-
-fn point_of(edit rng: random.Rng) -> Point {
-  Point { line: rng.below(9) - 1, column: rng.below(9) - 1 }
-}
-
-fn region_of(edit rng: random.Rng) -> Region {
-  (from, to) = (point_of(edit rng), point_of(edit rng))
-  match rng.below(4) {
-    0 => :range(from, to)
-    1 => :rectangle(from, to)
-    else => :caret(from)
-  }
-}
-
-// Commands that add carets are favored, and so are short motions, or few carets would survive.
-fn command_of(edit rng: random.Rng, carets: Size) -> Command {
-  motion = Motion.all[rng.below(if rng.below(3) == 0 { Motion.all.size } else { 4 })]
-  match rng.below(28) {
-    0 | 1 => :insert(text_of(edit rng, rng.below(3)))
-    2 => :paste(text_of(edit rng, rng.below(5)))
-    3 => :paste(List.filled_by(carets, _ => text_of(edit rng, rng.below(2))).join("\n"))
-    4 => :copy_selected
-    5 => :cut_selected
-    6 | 7 => :delete(motion)
-    8..=10 => :move(motion)
-    11..=13 => :extend(motion)
-    14 => :add_above
-    15 => :add_below
-    16 => :select(region_of(edit rng))
-    17..=19 => :add(region_of(edit rng))
-    20..=22 => :add_next_match
-    23 => :paste_pieces(List.filled_by(carets, _ => text_of(edit rng, rng.below(3))))
-    24 => :paste_pieces(List.filled_by(rng.below(4), _ => text_of(edit rng, rng.below(3))))
-    25 => search_command_of(edit rng)
-    26 => :delete_lines
-    else => :keep_primary
-  }
-}
-
-fn search_command_of(edit rng: random.Rng) -> Command {
-  match rng.below(10) {
-    0 => :add_all_matches
-    1 | 2 => :drop(Point { line: rng.below(3) * rng.below(3), column: rng.below(24) - 1 })
-    3 | 4 => :skip_match
-    5 | 6 => :take_back
-    else => :add_next_match
-  }
-}
-
-// These are the harms, stated with no help from the model.
-fn check_rules(before: Str, outcome: Outcome, editor: Editor) {
-  var mirror = copy before, is_deleted = List.filled(before.size, false)
-  for change in reverse outcome.edits {
-    mirror.replace_range(change.start, change.end, change.text)
-    for at in change.start..change.end { expect not replace(edit is_deleted[at], true) }
-  }
-
-  expect mirror == editor.text
-
-  boundaries = Set.of(boundaries_of(editor.text))
-  expect outcome.selections == editor.selections()
-  expect outcome.selections.all(each => boundaries.has(each.anchor) and boundaries.has(each.head))
-
-  if before.starts_with(mark) {
-    expect editor.text.starts_with(mark) and outcome.edits.all(change => change.start > 0)
-  }
-
-  if editor.text.starts_with(mark) { expect outcome.selections.all(each => each.start() > 0) }
-
-  var repasted = copy editor
-  copied = repasted.apply(:copy_selected).copied
-  repasted.apply(:paste_pieces(copied))
-  expect repasted.text == editor.text
-}
-
-fn apply_to_both(edit editor: Editor, edit model: Model, command: Command) {
-  before = copy editor.text
-  outcome = editor.apply(command)
-  check_rules(before, outcome, editor)
-  model.apply(command)
-  expected = Outcome { edits: model.edits, selections: model.selections, copied: model.copied }
-  expect outcome == expected
-  expect editor.text == model.text and editor.primary() == model.primary
-  expect editor.caret_points() == model.caret_points()
-}
+import ./twins { Twins }
 
 test "the editor agrees with the model" (seed: u64) {
   var rng = random.new(seed)
   text = document_of(edit rng, rng.below(40))
-  tab_width = 1 + rng.below(5)
-  var editor = Editor(text, tab_width), model = Model(text, tab_width)
+  var twins = Twins(text, tab_width: 1 + rng.below(5))
   for _ in 0..30 {
-    command = command_of(edit rng, editor.selections().size)
-    apply_to_both(edit editor, edit model, command)
+    twins.apply(command_of(edit rng, twins.editor.selections().size))
   }
-}
-
-fn selections_of(edit rng: random.Rng, text: Str) -> List<Selection> {
-  boundaries = boundaries_of(text)
-  List.filled_by(1 + rng.below(8), _ => {
-    at = rng.below(boundaries.size)
-    other = (at + rng.below(2) * (rng.below(7) - 3)).clamp(0, boundaries.size - 1)
-    preferred_column = if rng.below(2) == 0 { some(rng.below(12) - 1) } else { none }
-    Selection { anchor: boundaries[other], head: boundaries[at], preferred_column }
-  })
 }
 
 test "it agrees from any selections that are set, with any preferred columns" (seed: u64) {
   var rng = random.new(seed)
   text = document_of(edit rng, rng.below(40))
   wanted = selections_of(edit rng, text)
-  primary = rng.below(wanted.size)
-  var editor = Editor(text), model = Model(text)
-  editor.set_selections(wanted, primary)
-  model.set_selections(wanted, primary)
-  expect editor.selections() == model.selections and editor.primary() == model.primary
+  var twins = Twins(text)
+  twins.set_selections(wanted, primary: rng.below(wanted.size))
   for motion in Motion.all {
     for command in [Command.move(motion), :extend(motion), :delete(motion)] {
-      var trial = copy editor, trial_model = copy model
-      apply_to_both(edit trial, edit trial_model, command)
+      var trial = copy twins
+      trial.apply(command)
     }
   }
 }
@@ -199,13 +70,12 @@ fn check_line_deletion(before: Editor, after: Editor) {
 }
 
 fn delete_lines_of(text: Str, wanted: [Selection], primary: Size) {
-  var editor = Editor(text), model = Model(text)
-  editor.set_selections(wanted, primary)
-  model.set_selections(wanted, primary)
+  var twins = Twins(text)
+  twins.set_selections(wanted, primary)
   for _ in 0..2 {
-    before = copy editor
-    apply_to_both(edit editor, edit model, :delete_lines)
-    check_line_deletion(before, editor)
+    before = copy twins.editor
+    twins.apply(:delete_lines)
+    check_line_deletion(before, twins.editor)
   }
 }
 
@@ -233,14 +103,12 @@ test "a selection can be set at every boundary, and nowhere else" (seed: u64) {
   text = document_of(edit rng, rng.below(20))
   boundaries = boundaries_of(text)
   for head in 0..text.size + 2 {
-    var editor = Editor(text), model = Model(text)
+    var twins = Twins(text)
     wanted = [Selection { anchor: boundaries[rng.below(boundaries.size)], head }]
     if boundaries.has(head) {
-      editor.set_selections(wanted)
-      model.set_selections(wanted, 0)
-      expect editor.selections() == model.selections
+      twins.set_selections(wanted)
     } else {
-      expect editor.set_selections(wanted) fails :misplaced(head)
+      expect twins.set_selections(wanted) fails :misplaced(head)
     }
   }
 }
@@ -284,16 +152,9 @@ test "it agrees on the next match in a text that repeats" (seed: u64) {
   boundaries = boundaries_of(text)
   start = rng.below(boundaries.size - 1)
   end = min(start + 1 + rng.below(5), boundaries.size - 1)
-  wanted = [Selection { anchor: boundaries[start], head: boundaries[end] }]
-  var editor = Editor(text), model = Model { text, tab_width: 4, selections: wanted }
-  editor.set_selections(wanted)
-  for _ in 0..4 { apply_to_both(edit editor, edit model, :add_next_match) }
-}
-
-// A text of a few pieces that repeat, so that most selections have matches.
-fn repetitive_document_of(edit rng: random.Rng) -> Text {
-  pieces = List.filled_by(3, _ => text_of(edit rng, 1)) + ["a", " "]
-  document_of(edit rng, 0) + List.filled_by(30, _ => copy pieces[rng.below(pieces.size)]).join("")
+  var twins = Twins(text)
+  twins.set_selections([Selection { anchor: boundaries[start], head: boundaries[end] }])
+  for _ in 0..4 { twins.apply(:add_next_match) }
 }
 
 fn check_all_matches(editor: Editor) {
@@ -310,21 +171,13 @@ fn check_all_matches(editor: Editor) {
 test "it agrees all through a long search" (seed: u64) {
   var rng = random.new(seed)
   text = repetitive_document_of(edit rng)
-  wanted = selections_of(edit rng, text)
-  var editor = Editor(text), model = Model(text)
-  editor.set_selections(wanted)
-  model.set_selections(wanted, 0)
+  var twins = Twins(text)
+  twins.set_selections(selections_of(edit rng, text))
   for _ in 0..20 {
     command = if rng.below(12) == 0 { command_of(edit rng, 1) } else { search_command_of(edit rng) }
-    apply_to_both(edit editor, edit model, command)
-    check_all_matches(editor)
+    twins.apply(command)
+    check_all_matches(twins.editor)
   }
-}
-
-// Its lines are short, and half of its characters take no columns.
-fn document_with_invisibles(edit rng: random.Rng) -> Text {
-  pieces = ["a", "\t", "日", "\n", "\r\n", "\u{1b}", "\u{200b}", "\r", "\u{301}", mark]
-  List.filled_by(rng.below(16), _ => copy pieces[rng.below(pieces.size)]).join("")
 }
 
 test "a drop where a caret is drawn removes one selection, unless it's the only one" (seed: u64) {
@@ -348,28 +201,21 @@ test "a drop where a caret is drawn removes one selection, unless it's the only 
 test "it agrees on a drop at any point among invisible characters" (seed: u64) {
   var rng = random.new(seed)
   text = document_with_invisibles(edit rng)
-  wanted = selections_of(edit rng, text)
-  var editor = Editor(text), model = Model(text)
-  editor.set_selections(wanted)
-  model.set_selections(wanted, 0)
+  var twins = Twins(text)
+  twins.set_selections(selections_of(edit rng, text))
   for _ in 0..20 {
     point = Point { line: rng.below(4), column: rng.below(8) - 1 }
-    apply_to_both(
-      edit editor,
-      edit model,
-      if rng.below(4) == 0 { :take_back } else { :drop(point) },
-    )
+    twins.apply(if rng.below(4) == 0 { :take_back } else { :drop(point) })
   }
 }
 
 test "it agrees on any rectangle among invisible characters" (seed: u64) {
   var rng = random.new(seed)
   text = document_with_invisibles(edit rng)
-  tab_width = 1 + rng.below(5)
-  var editor = Editor(text, tab_width), model = Model(text, tab_width)
+  var twins = Twins(text, tab_width: 1 + rng.below(5))
   for _ in 0..20 {
     rectangle = Region.rectangle(point_of(edit rng), point_of(edit rng))
-    apply_to_both(edit editor, edit model, :select(rectangle))
+    twins.apply(:select(rectangle))
   }
 }
 
