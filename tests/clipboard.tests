@@ -1,5 +1,8 @@
 import carets { Edit, Outcome }
+import random
+import ./generators { text_of }
 import ./pictures { after, editor_of, picture_of }
+import ./texts { lines_in }
 
 test "a paste with one line for each caret is dealt out in order" {
   pasted = each("1\n\n3", "1\n\n3\n", "1\r\n\r\n3\r\n")
@@ -107,18 +110,36 @@ test "whole lines that are cut and pasted elsewhere gain no blank lines" {
   expect picture_of(editor) == "six\none\ntwo\n|ten"
 }
 
-fn clipboard_of(copied: List<Text>) -> Text? {
+fn clipboard_text_of(copied: List<Text>) -> Text? {
   Outcome { edits: [], selections: [], copied }.clipboard_text()
 }
 
 test "a piece that ends with a line break gets no other after it" {
-  expect clipboard_of(["a\r\n", "b\r\n"]) == "a\r\nb\r\n"
-  expect clipboard_of(["a\n", "b"]) == "a\nb"
-  expect clipboard_of(["a\n\n", "b"]) == "a\n\nb"
-  expect clipboard_of(["a\n", ""]) == "a\n\n"
+  expect clipboard_text_of(["a\r\n", "b\r\n"]) == "a\r\nb\r\n"
+  expect clipboard_text_of(["a\n", "b"]) == "a\nb"
+  expect clipboard_text_of(["a\n\n", "b"]) == "a\n\nb"
+  expect clipboard_text_of(["a\n", ""]) == "a\n\n"
 }
 
 test "whole lines go one to each caret, or else all of them to each" {
   expect after("|1\n|2", [:paste_pieces(["a\n", "b\n"])]) == "a\n|1\nb\n|2"
   expect after("|1\n|2\n|3", [:paste_pieces(["a\n", "b\n"])]) == "a\nb\n|1\na\nb\n|2\na\nb\n|3"
+}
+
+// Pieces may be empty, or hold any number of line breaks, with or without one at the end.
+test "the clipboard text has each piece's lines, and no others" (seed: u64) {
+  var rng = random.new(seed)
+  copied = List.filled_by(2 + rng.below(4), _ => text_of(edit rng, rng.below(4)))
+  text = clipboard_text_of(copied)
+  expect (text is none) == copied.all(piece => piece.is_empty())
+  if text is some(joined) {
+    expect pasted_lines_in(joined) == copied.flat_map(piece => pasted_lines_in(piece))
+  }
+}
+
+// A final line break doesn't start another line, but an empty text is one.
+fn pasted_lines_in(text: Str) -> List<Text> {
+  var lines = lines_in(text)
+  if text.ends_with("\n") { lines.pop() }
+  lines
 }

@@ -1,5 +1,8 @@
-import carets { Editor, Selection }
+import carets { Command, Editor, Point, Region, Selection }
+import random
+import ./generators { text_of }
 import ./pictures { after, editor_of, picture_of }
+import ./texts { mark }
 
 test "each caret comes back to its own column after a short line" {
   start = "abc|de\nx\nabcde\nabcde|\r\n\r\nabcdef"
@@ -93,4 +96,34 @@ test "a caret that's added or moved in column 0 is before any invisible characte
   expect after("\u{1b}a\n|b", [:add_above]) == "|\u{1b}a\n|b"
   expect after("\u{1b}|a\n\u{feff}b", [:move(:down)]) == "\u{1b}a\n|\u{feff}b"
   expect after("\u{feff}\u{1b}a\n|b", [:move(:up)]) == "\u{feff}|\u{1b}a\nb"
+}
+
+test "every way into column 0 ends where :line_start does" (seed: u64) {
+  var rng = random.new(seed)
+  row = ["", "\u{1b}", "\u{200f}", "\r", "\u{301}", mark][rng.below(6)] + text_of(edit rng, 3)
+  var editor = Editor("{row.replace("\n", "")}\n".repeat(3))
+  (line, column) = (rng.below(3), -rng.below(3))
+  (inside, edge) = (Point { line, column: rng.below(6) }, Point { line, column })
+  editor.apply(:select(:caret(inside)))
+  start = editor.apply(:move(:line_start)).selections[0].head
+
+  for region in [Region.caret(edge), :range(inside, edge), :rectangle(inside, edge)] {
+    expect editor.apply(:select(region)).selections[0].head == start
+  }
+
+  for region in [Region.range(edge, inside), :rectangle(edge, inside)] {
+    expect editor.apply(:select(region)).selections[0].anchor == start
+  }
+
+  for (command, lines) in [
+    (Command.move(:up), 1),
+    (:add_above, 1),
+    (:move(:down), -1),
+    (:add_below, -1),
+  ] {
+    if line + lines < 0 { continue }
+    neighbor = Point { line: line + lines, column }
+    editor.apply(:select(:rectangle(neighbor, neighbor)))
+    expect editor.apply(command).selections.any(each => each.head == start)
+  }
 }

@@ -1,6 +1,9 @@
-import carets { Edit }
+import carets { Edit, Editor, Selection }
+import random
+import ./generators { document_of, selections_of }
 import ./pictures { after, editor_of, picture_of }
-import ./texts { mark }
+import ./texts { boundaries_of, lines_in, mark }
+import ./twins { Twins }
 
 fn removal(start: Size, end: Size) -> Edit { Edit { start, end, text: "" } }
 
@@ -83,4 +86,51 @@ test "a byte order mark stays, even if a deleted line brings it to the start" {
   expect after("{mark}a|b\ncd", [:delete_lines, :delete_lines, :delete_lines]) == "{mark}|"
   expect after("|ab\n{mark}cd", [:delete_lines]) == "{mark}|cd"
   expect after("ab\n{mark}c|d", [:delete_lines]) == "a|b"
+}
+
+// The harms of deleting lines, stated with no help from the model.
+fn check_line_deletion(before: Editor, after: Editor) {
+  start = if before.text.starts_with(mark) { mark.size } else { 0 }
+  var is_touched = List.filled(before.text.count("\n") + 1, false)
+  for each in before.selections() {
+    for at in each.start()..max(each.end(), each.start() + 1) {
+      is_touched[before.text.bytes[..at].count(byte => byte == '\n')] = true
+    }
+  }
+
+  var kept = List<Text>()
+  for number, line in lines_in(before.text[start..]) {
+    if not is_touched[number] { kept.push(line) }
+  }
+
+  expect lines_in(after.text[start..]) == if kept.is_empty() { [""] } else { kept }
+}
+
+fn delete_lines_of(text: Str, wanted: [Selection], primary: Size) {
+  var twins = Twins(text)
+  twins.set_selections(wanted, primary)
+  for _ in 0..2 {
+    before = copy twins.editor
+    twins.apply(:delete_lines)
+    check_line_deletion(before, twins.editor)
+  }
+}
+
+test "deleting lines removes those that any selections are on, and keeps the rest" (seed: u64) {
+  var rng = random.new(seed)
+  text = document_of(edit rng, rng.below(60))
+  wanted = selections_of(edit rng, text)
+  delete_lines_of(text, wanted, rng.below(wanted.size))
+}
+
+test "it does so for every selection and caret in a few short lines" {
+  text = each("a\n\nb\r\nc", "\n\r\n\n", "a\r\r\n\nb\r", "{mark}\n{mark}a\n{mark}")
+  boundaries = boundaries_of(text)
+  for anchor in boundaries {
+    for head in boundaries {
+      for other in boundaries {
+        delete_lines_of(text, [Selection { anchor, head }, Selection.caret(other)], 0)
+      }
+    }
+  }
 }

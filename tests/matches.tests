@@ -1,5 +1,8 @@
-import carets { Command }
+import carets { Command, Selection }
+import random
 import ./pictures { after }
+import ./texts { boundaries_of }
+import ./twins { Twins }
 
 fn matched(picture: Str, times: Size) -> Text {
   after(picture, List.filled(times, Command.add_next_match))
@@ -43,4 +46,18 @@ test "a match is found after a run of near-matches, however that run ends" {
   run = unit.0.repeat(each(0..7)) + each("", "x", "x{unit.0}")
   expect matched("^{wanted}| {run}{wanted}", 1) == "^{wanted}| {run}^{wanted}|"
   expect matched("^{wanted}| {run}", 1) == "^{wanted}| {run}"
+}
+
+// Long near-matches are rare in generated sessions, so this text mostly repeats itself.
+test "the model agrees on the next match in a text that repeats" (seed: u64) {
+  var rng = random.new(seed)
+  (first, second) = [("e", "\u{301}"), ("🇫", "🇷"), ("\r", "\n"), ("a", "b")][rng.below(4)]
+  text =
+    List.filled_by(24, _ => if rng.below(5) == 0 { copy first } else { first + second }).join("")
+  boundaries = boundaries_of(text)
+  start = rng.below(boundaries.size - 1)
+  end = min(start + 1 + rng.below(5), boundaries.size - 1)
+  var twins = Twins(text)
+  twins.set_selections([Selection { anchor: boundaries[start], head: boundaries[end] }])
+  for _ in 0..4 { twins.apply(:add_next_match) }
 }

@@ -1,5 +1,8 @@
 import carets { Point, Region }
+import random
+import ./generators { document_with_invisibles, point_of }
 import ./pictures { after, editor_of, picture_of }
+import ./twins { Twins }
 
 fn at(line: Int, column: Int) -> Point { Point { line, column } }
 
@@ -169,5 +172,15 @@ test "a rectangle selects some of each line's visible text in its columns, and n
 
       expect cells.all(offset => covered.has(offset) or not (row.start() <= offset < row.end()))
     }
+  }
+}
+
+test "the model agrees on any rectangle among invisible characters" (seed: u64) {
+  var rng = random.new(seed)
+  text = document_with_invisibles(edit rng)
+  var twins = Twins(text, tab_width: 1 + rng.below(5))
+  for _ in 0..20 {
+    rectangle = Region.rectangle(point_of(edit rng), point_of(edit rng))
+    twins.apply(:select(rectangle))
   }
 }

@@ -1,7 +1,13 @@
-// What a search remembers, and what ends it.
+// Searches: whole words, all matches, drops, skips and taking back, and what ends a search.
 
 import carets { Command, Editor, Point, Region, Selection }
+import random
+import ./generators {
+  command_of, document_of, document_with_invisibles, repetitive_document_of, search_command_of,
+  selections_of,
+}
 import ./pictures { after, after_with_primary, editor_of, picture_of, press }
+import ./twins { Twins }
 
 const next = Command.add_next_match
 const all = Command.add_all_matches
@@ -98,6 +104,35 @@ test "a drop goes by the column of a click's place, and not that of the point" {
   expect after("|a|\u{1b}", [drop(9, 9)]) == "|a\u{1b}"
 }
 
+test "a drop where a caret is drawn removes one selection, unless it's the only one" (seed: u64) {
+  var rng = random.new(seed)
+  text = if rng.below(4) == 0 {
+    document_of(edit rng, 30)
+  } else {
+    document_with_invisibles(edit rng)
+  }
+
+  var editor = Editor(text, 1 + rng.below(5))
+  editor.set_selections(selections_of(edit rng, text))
+  for point in editor.caret_points() {
+    var trial = copy editor
+    left = trial.apply(:drop(point)).selections
+    expect left.size == max(editor.selections().size - 1, 1)
+    expect left.all(each => editor.selections().has(each))
+  }
+}
+
+test "the model agrees on a drop at any point among invisible characters" (seed: u64) {
+  var rng = random.new(seed)
+  text = document_with_invisibles(edit rng)
+  var twins = Twins(text)
+  twins.set_selections(selections_of(edit rng, text))
+  for _ in 0..20 {
+    point = Point { line: rng.below(4), column: rng.below(8) - 1 }
+    twins.apply(if rng.below(4) == 0 { :take_back } else { :drop(point) })
+  }
+}
+
 test "the primary selection stays if another is dropped, and otherwise goes to the one before" {
   expect after_with_primary("x ^x| x", [all, drop(0, 0)]) == ("x ^x| ^x|", 0)
   expect after_with_primary("x ^x| x", [all, drop(0, 5)]) == ("^x| ^x| x", 1)
@@ -155,6 +190,33 @@ test "from a bare caret, a skip only selects words" {
   expect after_with_primary("+| +|", [skip]) == ("+| +|", 1)
 }
 
+// This states the harm with no help from the model.
+test "text that was skipped or dropped is never matched again" (seed: u64) {
+  var rng = random.new(seed)
+  var editor = Editor(repetitive_document_of(edit rng))
+  editor.set_selections(selections_of(edit rng, editor.text))
+  var is_unwanted = List.filled(editor.text.size, false)
+  for _ in 0..30 {
+    command = search_command_of(edit rng)
+    if command == :take_back { continue }
+
+    // What a bare caret selects is its word, which isn't a match.
+    if editor.selections()[editor.primary()].is_empty() { editor.apply(:add_next_match) }
+    before = selected_bytes(editor)
+    editor.apply(command)
+    for at, is_selected in selected_bytes(editor) {
+      if is_selected and not before[at] { expect not is_unwanted[at] }
+      if before[at] and not is_selected { is_unwanted[at] = true }
+    }
+  }
+}
+
+fn selected_bytes(editor: Editor) -> List<Bool> {
+  List.filled_by(editor.text.size, at => {
+    editor.selections().any(each => each.start() <= at < each.end())
+  })
+}
+
 test "take back goes a step at a time, as far as the start of the search" {
   var editor = editor_of("|x x x")
   expect press(edit editor, [next, next, skip]) == ("^x| x ^x|", 1)
@@ -190,6 +252,22 @@ test "take back passes a copy, but not the end of a search" {
   expect after_with_primary("^x| x", [next, :add_above, back]) == ("^x| ^x|", 1)
 }
 
+test "take back retraces a search to its start" (seed: u64) {
+  var rng = random.new(seed)
+  var editor = Editor(repetitive_document_of(edit rng)), past = List<Editor>()
+  editor.set_selections(selections_of(edit rng, editor.text))
+  commands = List.filled_by(30, _ => search_command_of(edit rng))
+  for command in commands + List.filled(30, Command.take_back) {
+    before = copy editor
+    editor.apply(command)
+    if command == :take_back {
+      expect editor == (past.pop() else before)
+    } else if editor.selections() != before.selections() {
+      past.push(before)
+    }
+  }
+}
+
 test "a kept copy of an editor has its own search" {
   var editor = editor_of("|x x x")
   press(edit editor, [next, next])
@@ -197,6 +275,29 @@ test "a kept copy of an editor has its own search" {
   expect press(edit editor, [skip, :insert("y")]) == ("y| x y|", 1)
   expect press(edit kept, [all]) == ("^x| ^x| ^x|", 1)
   expect press(edit kept, [back, back, back]) == ("|x x x", 0)
+}
+
+fn check_all_matches(editor: Editor) {
+  var at_once = copy editor, one_by_one = copy editor
+  loop {
+    before = copy one_by_one.selections()
+    if one_by_one.apply(:add_next_match).selections == before { break }
+  }
+
+  expect at_once.apply(:add_all_matches).selections == one_by_one.selections()
+}
+
+// Generated sessions seldom go far without ending a search.
+test "the model agrees all through a long search" (seed: u64) {
+  var rng = random.new(seed)
+  text = repetitive_document_of(edit rng)
+  var twins = Twins(text)
+  twins.set_selections(selections_of(edit rng, text))
+  for _ in 0..20 {
+    command = if rng.below(12) == 0 { command_of(edit rng, 1) } else { search_command_of(edit rng) }
+    twins.apply(command)
+    check_all_matches(twins.editor)
+  }
 }
 
 test "the rename in README.md" {

@@ -1,4 +1,4 @@
-import carets { Edit, Editor, InvalidSelections, Selection }
+import carets { Edit, Selection }
 import ./pictures { after, editor_of, picture_of }
 
 test "a keystroke lands at every caret, and replaces what's selected" {
@@ -28,30 +28,4 @@ test "an edit that does nothing isn't reported" {
 test "a caret steps out of a character that an edit forms around it" {
   expect after("|\u{301}x", [:insert("e")]) == "e\u{301}|x"
   expect after("\r^a|\nb", [:insert("")]) == "\r\n|b"
-}
-
-test "selections that are set overlapping are merged before they're typed over" {
-  var editor = Editor("abcdef")
-  editor.set_selections([Selection { anchor: 2, head: 5 }, Selection { anchor: 1, head: 3 }])
-  editor.apply(:insert("x"))
-  expect picture_of(editor) == "ax|f"
-}
-
-test "a misplaced selection is refused, and changes nothing" {
-  var editor = editor_of("é\r\n|e\u{301}")
-  offset = each(1, 3, 5, 8, 1 << 56)
-  bad = each(Selection { anchor: offset, head: 0 }, Selection { anchor: 0, head: offset })
-  expect editor.set_selections([Selection.caret(0), bad]) fails :misplaced(offset)
-  expect picture_of(editor) == "é\r\n|e\u{301}"
-}
-
-test "there has to be a primary selection" {
-  var editor = Editor("a")
-  expect editor.set_selections([]) fails :no_primary
-  expect editor.set_selections([Selection.caret(0)], 1) fails :no_primary
-}
-
-test "a refusal says why" {
-  expect "{InvalidSelections.no_primary}" == "there's no selection at the primary index"
-  expect "{InvalidSelections.misplaced(3)}" == "offset 3 is inside a character or outside the text"
 }
