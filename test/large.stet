@@ -1,7 +1,8 @@
 // Runs each kind of command at a great many carets, and prints how long it took. A command that
 // took quadratic time here would run for minutes, and fail.
 
-import carets { Command, Editor, Motion, Point, Selection }
+import carets { Command, Editor, Motion, Outcome, Point, Selection }
+import ./helpers { Stopwatch, searching }
 
 const count = 200_000
 const row = "\tlet naïve_total = price * 12;"
@@ -15,12 +16,15 @@ fn check(what: Str, is_right: Bool) {
   if not is_right { fail WrongResult { what } }
 }
 
-fn timed(edit editor: Editor, name: Str, command: Command) -> carets.Outcome {
-  start = Clock.monotonic()
+fn timed(
+  edit editor: Editor,
+  name: Str,
+  command: Command,
+  limit: Duration = time_limit,
+) -> Outcome {
+  watch = Stopwatch(limit)
   outcome = editor.apply(command)
-  elapsed = Clock.monotonic() - start
-  Console.print("  {name}: {elapsed}")
-  check("the time for {name}", elapsed < time_limit)
+  Console.print("  {name}: {watch.check(name)}")
   outcome
 }
 
@@ -99,19 +103,17 @@ fn leftward_through(character: Str, is_word: Bool) {
   after_each.set_selections(boundaries[1..])
 
   word = Selection { anchor: if is_word { 0 } else { text.size }, head: text.size }
-  check("moving", quickly(at_end, :move(:word_left)).selections() == boundaries[..1])
-  check("selecting", quickly(at_end, :add_next_match).selections() == [word])
-  check("deleting", quickly(at_end, :delete(:word_left)).text == "")
-  check("moving each", quickly(after_each, :move(:left)).selections() == boundaries[..repeats])
-  check("deleting each", quickly(after_each, :delete(:left)).text == "")
+  check_quick(at_end, :move(:word_left), text, boundaries[..1])
+  check_quick(at_end, :add_next_match, text, [word])
+  check_quick(at_end, :delete(:word_left), "", boundaries[..1])
+  check_quick(after_each, :move(:left), text, boundaries[..repeats])
+  check_quick(after_each, :delete(:left), "", boundaries[..1])
 }
 
-// Returns the editor after a command that has to take less than a second.
-fn quickly(take editor: Editor, command: Command) -> Editor {
-  start = Clock.monotonic()
-  _ = timed(edit editor, "{command}", command)
-  check("the time for {command}", Clock.monotonic() - start < 1s)
-  editor
+// Checks that the command leaves this text and these selections, in less than a second.
+fn check_quick(take editor: Editor, command: Command, text: Str, selections: [Selection]) {
+  outcome = timed(edit editor, "{command}", command, limit: 1s)
+  check("{command}", editor.text == text and outcome.selections == selections)
 }
 
 // The selection is a run of `unit` and then `start`, which is the first part of a unit. So it
@@ -145,11 +147,11 @@ fn many_matches() {
   editor.apply(:select(:caret(Point { line: count / 2, column: 1 })))
   before = copy editor.selections()
 
-  start = Clock.monotonic()
+  both = Stopwatch(1s)
   check("matching", timed(edit editor, "all matches", :add_all_matches).selections.size == count)
   var undone = copy editor
   check("taking back", timed(edit undone, "take back", :take_back).selections == before)
-  check("the time for both", Clock.monotonic() - start < 1s)
+  both.check("all matches and take back")
 
   _ = timed(edit editor, "skip", :skip_match)
   _ = timed(edit editor, "drop", :drop(Point { line: count - 1, column: 0 }))
@@ -203,10 +205,7 @@ fn parts_of_a_word(letter: Str) {
 // Whole words look at each match's neighbors, and finding where a flag starts can mean a long scan.
 fn flags_as_whole_words() {
   Console.print("A search for whole words in a run of {count} flags")
-  var editor = Editor("a {"🇫🇷".repeat(count)}")
-  editor.set_selections([Selection.caret(0), Selection { anchor: 2, head: 10 }])
-  editor.apply(:add_next_match)
-  editor.apply(:drop(Point { line: 0, column: 0 }))
+  var editor = searching("a {"🇫🇷".repeat(count)}", Selection { anchor: 2, head: 10 })
   check("matching", timed(edit editor, "all matches", :add_all_matches).selections.size == count)
 }
 

@@ -3,6 +3,7 @@
 
 import carets { Command, Editor, Motion, Point, Selection }
 import unicode
+import ./helpers { Stopwatch, searching }
 
 // One of each kind that Unicode's rules for characters, or the rules for words, treat differently.
 const kinds: List<Text> = [
@@ -25,34 +26,20 @@ const repeats = 5_000
 // A command needs a few milliseconds here, and would need about 400 in quadratic time.
 const time_limit = 150ms
 
-data TooSlow { pattern: Text, command: Text, carets: Size, elapsed: Duration }
-
-fn time_of(take editor: Editor, command: Command) -> Duration {
-  start = Clock.monotonic()
-  editor.apply(command)
-  _ = editor.caret_points()
-  Clock.monotonic() - start
-}
-
 // A command is slow only if it is on every try, since a busy machine can stall any one of them.
-fn check_time(pattern: Str, editor: Editor, command: Command) {
-  var elapsed = 0s
-  for _ in 0..3 {
-    elapsed = time_of(copy editor, command)
-    if elapsed < time_limit { return }
+fn check_command(pattern: Str, editor: Editor, command: Command) {
+  for attempt in 1..=3 {
+    var trial = copy editor
+    watch = Stopwatch(time_limit)
+    trial.apply(command)
+    _ = trial.caret_points()
+    watch.check("{command} at {editor.selections().size} carets in {pattern}") catch too_slow {
+      if attempt < 3 { continue }
+      fail too_slow
+    }
+
+    return
   }
-
-  fail TooSlow { pattern, command: "{command}", carets: editor.selections().size, elapsed }
-}
-
-// Returns an editor that's searching for `wanted` as a whole word. The text has to start with a
-// word.
-fn searching(text: Str, wanted: Selection) -> Editor {
-  var editor = Editor(text)
-  editor.set_selections([Selection.caret(0), wanted])
-  editor.apply(:add_next_match)
-  editor.apply(:drop(Point { line: 0, column: 0 }))
-  editor
 }
 
 fn check_pattern(pattern: Str) {
@@ -64,14 +51,14 @@ fn check_pattern(pattern: Str) {
   }
 
   last = Selection { anchor: carets[carets.size - 2].head, head: text.size }
-  check_time(pattern, searching(text, last), :add_all_matches)
+  check_command(pattern, searching(text, last), :add_all_matches)
 
   var at_end = Editor(text), after_each = Editor(text)
   at_end.apply(:move(:text_end))
   after_each.set_selections(carets)
-  check_time(pattern, at_end, :move(:word_left))
+  check_command(pattern, at_end, :move(:word_left))
   for motion in [Motion.left, :right, :word_left, :word_right, :up] {
-    check_time(pattern, after_each, :delete(motion))
+    check_command(pattern, after_each, :delete(motion))
   }
 
   (top, bottom) = (Point { line: 0, column: 1 }, Point { line: 3 * repeats, column: repeats })
@@ -82,7 +69,7 @@ fn check_pattern(pattern: Str) {
     :add(:rectangle(top, bottom)),
     :delete_lines,
   ] {
-    check_time(pattern, after_each, command)
+    check_command(pattern, after_each, command)
   }
 }
 
