@@ -1,7 +1,7 @@
 import carets { Edit, Outcome }
 import random
 import ./generators { text_of }
-import ./pictures { after, editor_of, picture_of }
+import ./pictures { after, editor_of, picture_of, press }
 import ./texts { lines_in }
 
 test "a paste with one line for each caret is dealt out in order" {
@@ -142,4 +142,12 @@ fn pasted_lines_in(text: Str) -> List<Text> {
   var lines = lines_in(text)
   if text.ends_with("\n") { lines.pop() }
   lines
+}
+
+test "the first example in README.md" {
+  var editor = editor_of("red\ngreen\nblue")
+  press(edit editor, [:add_below, :add_below, :paste("1\n2\n3")])
+  expect editor.apply(:insert(". ")).edits.size == 3 and editor.text == "1. red\n2. green\n3. blue"
+  editor.apply(:extend(:word_right))
+  expect editor.apply(:copy_selected).copied == ["red", "green", "blue"]
 }
