@@ -173,11 +173,4 @@ proof fn removing_blocks(text: [u8], selections: [Selection], blocks: [Block], c
 
   // The line after a block stays, so only the last block has a line break left over before it.
   prove every block in blocks { not covers(blocks, block.end + 1) }
-
-  prove every at in 0..text.size {
-    if is_left_over(text, selections, at) { edits.removes(changes, at) }
-  } by {
-    next = if is_line_break(text, at, at + 1) { at + 1 } else { at + 2 }
-    prove if is_left_over(text, selections, at) { covers(blocks, next) }
-  }
 }

@@ -302,6 +302,7 @@ pub fn in_columns(
 
   var targets = List<Selection>(), aims = List<Aim>()
   while selections.get(targets.size) is some(first) {
+    // Each pass finishes the carets of one line.
     invariant every index in 0..targets.size {
       is_in_column(text, direction, selections[index], targets[index])
     }

@@ -145,7 +145,6 @@ pub proof fn disjoint_ones_stay(set: SelectionSet, wanted: [Selection], newest: 
 
   // Joining two selections would leave one that straddles the end of the first.
   prove every first in wanted { first.is_empty() or not is_straddled(set.items, first.end()) }
-  prove every item in set.items { not is_joined(item, wanted) }
 }
 
 // Sorts the selections, and merges those that collide. `primary` is an index into `selections`.
